@@ -1,0 +1,27 @@
+# Notes
+
+## Open questions about the spec
+- **What if the user's function rejects a background that no position holds?** The spec says both
+  that backgrounds are combined and that results agree with full lists, which would never pass that
+  value. The function is always tried on the background. If it fails there and no position holds the
+  background, the operation still succeeds, and the result's first value becomes its background. An
+  empty vector has no first value, so there the failure is passed on. A panic can't be caught.
+- **What if a value is declared absorbing and isn't?** Finding out would take the visits that the
+  declaration saves. So it's taken at its word: the result holds that value wherever either side
+  does, whatever the backgrounds are and whichever side is sparser.
+- **What does "equals the background" mean for floats?** Their `==` would turn -0 into 0, and would
+  store every NaN of a NaN background. So floats go in a `Real`, which compares their bits.
+
+## Rules that must always hold
+1. Every operation gives me exactly the values that it would give on full lists.
+2. No stored entry equals the background, and my pairs come back in order, each position once.
+3. Mapping or combining gives me my function of the backgrounds as the new background.
+4. With an absorbing background, I only pay for the sparser side, and get the same answer.
+5. Rebasing changes no value, picks the most common one, and keeps my background on a tie.
+6. A position, range or size that doesn't fit is refused, and never clamped or ignored.
+7. Work and memory depend on what's stored, and not on the vector's length.
+
+## Other rules
+- A position that's given twice is refused even if both values agree, since the caller may have
+  meant them to be added.
+- If several exceptions are wrong, one that's out of range is reported before one that's repeated.
