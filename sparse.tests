@@ -1,0 +1,53 @@
+// With only three values, backgrounds, entries and counts often coincide.
+type Digit = Int where 0 <= it <= 2
+
+// A full list, and the background to store it with.
+type Sample { digits: List<Digit>, background: Digit }
+
+fn Sample.values(self) -> List<Int> { @digits.map(digit => Int(digit)) }
+fn Sample.vector(self) -> Vector<Int> { Vector<Int>.from_list(@values(), @background) }
+
+// Checks everything that a caller can read from a vector against a full list.
+fn expect_holds(vector: Vector<Int>, values: [Int], background: Int) {
+  expect vector.size == values.size and vector.background == background
+  expect vector.to_list() == values
+  for position in -1..=values.size { expect vector.get(position) == values.get(position) }
+
+  var pairs = List<(Int, Int)>()
+  for position, value in values {
+    if value != background { pairs.push((position, value)) }
+  }
+
+  expect vector.pairs() == pairs and vector.stored_count() == pairs.size
+}
+
+test "a vector made from a list holds that list" (sample: Sample) {
+  expect_holds(sample.vector(), sample.values(), sample.background)
+}
+
+test "exceptions may come in any order, and may equal the background" {
+  expect_holds(Vector.new(5, 7, [(4, 1), (2, 7), (0, 3)]), [3, 7, 7, 7, 1], 7)
+  expect_holds(Vector.new(2, 7), [7, 7], 7)
+  expect_holds(Vector.new(0, 7), [], 7)
+}
+
+test "a bad size or exception is refused" {
+  expect Vector.new(-1, 0) fails :negative_size(-1)
+  expect Vector.new(3, 0, [(3, 1)]) fails :out_of_range(3, 3)
+  expect Vector.new(3, 0, [(-1, 0)]) fails :out_of_range(-1, 3)
+  expect Vector.new(3, 0, [(1, 0), (2, 5), (1, each(0, 4))]) fails :repeated_position(1)
+  expect Vector.new(3, 0, [(1, 4), (1, 4), (9, 4)]) fails :out_of_range(9, 3)
+}
+
+test "a vector may be as long as the largest Int" {
+  last = Int.max_value() - 1
+  vector = Vector<Text>.new(last + 1, "off", [(last, "on")])
+  expect vector.get(last) == "on" and vector.get(last - 1) == "off"
+  expect vector.get(last + 1) is none and vector.get(Int.min_value()) is none
+}
+
+test "problems say what was wrong" {
+  expect "{Problem.negative_size(-2)}" == "a vector can't have a size of -2"
+  expect "{Problem.out_of_range(5, 3)}" == "position 5 is outside a vector of size 3"
+  expect "{Problem.repeated_position(4)}" == "position 4 is given more than once"
+}
