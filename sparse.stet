@@ -24,6 +24,7 @@ pub type Problem =
   | negative_size(Int)
   | out_of_range(position: Int, size: Int)
   | repeated_position(Int)
+  | bad_range(start: Int, end: Int, size: Int)
 
 Problem is Shown {
   fn text(self) -> Text {
@@ -31,6 +32,7 @@ Problem is Shown {
       :negative_size(size) => "a vector can't have a size of {size}"
       :out_of_range(position, size) => "position {position} is outside a vector of size {size}"
       :repeated_position(position) => "position {position} is given more than once"
+      :bad_range(start, end, size) => "{start}..{end} isn't a range in a vector of size {size}"
     }
   }
 }
@@ -147,6 +149,60 @@ pub fn Vector.to_list(self) -> List<T> {
   values
 }
 
+// Returns the positions from start up to but not including end, with the same background.
+pub fn Vector.slice(self, start: Int, end: Int) -> Vector<T> fails Problem {
+  claim succeeds == (0 <= start <= end <= @size)
+  claim if succeeds {
+    result.size == end - start and result.background == @background
+  }
+
+  claim if succeeds {
+    every p in 0..result.size { result.at(p) == @at(start + p) }
+  }
+
+  if not 0 <= start <= end <= @size { fail :bad_range(start, end, @size) }
+
+  var piece = Vector.uniform(end - start, @background)
+  first = @entries.partition_point(entry => entry.position < start)
+  after = @entries.partition_point(entry => entry.position < end)
+  for i in first..after {
+    invariant piece.size == end - start and piece.background == @background
+    invariant piece.ends_before(@position_of(i) - start)
+    invariant every p in 0..min(@position_of(i), end) - start { piece.at(p) == @at(start + p) }
+
+    piece.put_last(@entries[i].position - start, @entries[i].value)
+  }
+
+  piece
+}
+
+// Returns the values at the given positions, which may repeat and come in any order, with the same
+// background.
+pub fn Vector.gather(self, positions: [Int]) -> Vector<T> fails Problem {
+  claim succeeds == every position in positions { 0 <= position < @size }
+  claim if succeeds {
+    result.size == positions.size and result.background == @background
+  }
+
+  claim if succeeds {
+    every i, position in positions { result.at(i) == @at(position) }
+  }
+
+  var gathered = Vector.uniform(positions.size, @background)
+  for i, position in positions {
+    invariant gathered.size == positions.size and gathered.background == @background
+    invariant gathered.ends_before(i)
+    invariant every j in 0..i {
+      0 <= positions[j] < @size and gathered.at(j) == @at(positions[j])
+    }
+
+    value = @get(position) else fail :out_of_range(position, @size)
+    gathered.put_last(i, value)
+  }
+
+  gathered
+}
+
 fn Vector.uniform(size: Int, background: T) -> Vector<T> {
   proved require size >= 0
 
@@ -180,6 +236,11 @@ fn Vector.lookup(self, position: Int) -> T {
 pub spec fn Vector.at(self, position: Int) -> T {
   index = @entries.find_where(entry => entry.position == position) else return @background
   @entries[index].value
+}
+
+// The position of the entry at an index. Past the last entry, it's the end of the vector.
+spec fn Vector.position_of(self, index: Int) -> Int {
+  if 0 <= index < @entries.size { @entries[index].position } else { @size }
 }
 
 // Whether nothing is stored at this position or after it.

@@ -50,4 +50,40 @@ test "problems say what was wrong" {
   expect "{Problem.negative_size(-2)}" == "a vector can't have a size of -2"
   expect "{Problem.out_of_range(5, 3)}" == "position 5 is outside a vector of size 3"
   expect "{Problem.repeated_position(4)}" == "position 4 is given more than once"
+  expect "{Problem.bad_range(2, 1, 3)}" == "2..1 isn't a range in a vector of size 3"
+}
+
+test "every slice agrees with the list's, and any other range is refused" (sample: Sample) {
+  values = sample.values().first_items(12)
+  vector = Vector.from_list(values, Int(sample.background))
+  for start in -1..=values.size + 1 {
+    for end in -1..=values.size + 1 {
+      if 0 <= start <= end <= values.size {
+        expect_holds(vector.slice(start, end), values[start..end], sample.background)
+      } else {
+        expect vector.slice(start, end) fails Problem.bad_range(_, _, _)
+      }
+    }
+  }
+}
+
+test "gathering agrees with indexing the list" (sample: Sample, picks: List<u8>) {
+  values = sample.values()
+  positions: List<Int> = if values.is_empty() { [] } else { picks.map(n => Int(n) % values.size) }
+  expect_holds(sample.vector().gather(positions), positions.map(p => values[p]), sample.background)
+}
+
+test "gathering refuses a position outside the vector" {
+  vector = Vector.new(3, 0, [(1, 5)])
+  expect vector.gather([1, 3]) fails :out_of_range(3, 3)
+  expect vector.gather([-1]) fails :out_of_range(-1, 3)
+}
+
+test "the far end of the longest vector can be sliced and gathered" {
+  size = Int.max_value()
+  vector = Vector.new(size, 1, [(0, 8), (size - 2, 9)])
+  expect_holds(vector.slice(size - 3, size), [1, 9, 1], 1)
+  expect_holds(vector.gather([size - 2, 5, 0, size - 2]), [9, 1, 8, 9], 1)
+  expect vector.slice(1, size).pairs() == [(size - 3, 9)]
+  expect vector.slice(Int.min_value(), size) fails :bad_range(_, _, _)
 }
