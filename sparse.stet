@@ -25,6 +25,7 @@ pub type Problem =
   | out_of_range(position: Int, size: Int)
   | repeated_position(Int)
   | bad_range(start: Int, end: Int, size: Int)
+  | too_long
 
 Problem is Shown {
   fn text(self) -> Text {
@@ -33,6 +34,7 @@ Problem is Shown {
       :out_of_range(position, size) => "position {position} is outside a vector of size {size}"
       :repeated_position(position) => "position {position} is given more than once"
       :bad_range(start, end, size) => "{start}..{end} isn't a range in a vector of size {size}"
+      :too_long => "the joined vector's size doesn't fit in an Int"
     }
   }
 }
@@ -113,6 +115,18 @@ pub fn Vector.get(self, position: Int) -> T? {
 
 // How many positions differ from the background.
 pub fn Vector.stored_count(self) -> Int { @entries.size }
+
+// How many positions hold a value.
+pub fn Vector.count(self, value: T) -> Int {
+  claim result == @occurrences(value)
+
+  proof occurrences_below(self, value, @size)
+  if value == @background {
+    @size - @entries.size
+  } else {
+    @entries.count(entry => entry.value == value)
+  }
+}
 
 // Returns the positions that differ from the background, in ascending order, with their values.
 pub fn Vector.pairs(self) -> List<(Int, T)> {
@@ -203,6 +217,41 @@ pub fn Vector.gather(self, positions: [Int]) -> Vector<T> fails Problem {
   gathered
 }
 
+// Returns this vector followed by another. Of their two backgrounds, it keeps the one that leaves
+// less to store, or this vector's on a tie. If they differ, each position that holds the other one
+// becomes an entry, and takes memory.
+pub fn Vector.concat(self, other: Vector<T>) -> Vector<T> fails Problem {
+  claim fails == (@size + other.size > Int.max_value())
+  claim if succeeds { result.size == @size + other.size }
+  claim if succeeds {
+    every p in 0..@size { result.at(p) == @at(p) }
+  }
+
+  claim if succeeds {
+    every p in 0..other.size { result.at(@size + p) == other.at(p) }
+  }
+
+  claim if succeeds {
+    result.background
+      == if @occurrences(other.background) + other.occurrences(other.background)
+          > @occurrences(@background) + other.occurrences(@background) {
+            other.background
+          } else {
+            @background
+          }
+  }
+
+  size = @size.checked_add(other.size) else fail :too_long
+  ours = @count(@background) + other.count(@background)
+  theirs = @count(other.background) + other.count(other.background)
+
+  var joined = Vector.uniform(size, if theirs > ours { other.background } else { @background })
+  joined.entries.reserve(size - max(ours, theirs))
+  joined.put_vector(0, self)
+  joined.put_vector(@size, other)
+  joined
+}
+
 fn Vector.uniform(size: Int, background: T) -> Vector<T> {
   proved require size >= 0
 
@@ -217,6 +266,51 @@ fn Vector.put_last(edit self, position: Int, take value: T) {
   claim every other: Int { other == position or @at(other) == (old self).at(other) }
 
   if value != @background { @entries.push(Entry { position, value }) }
+}
+
+// Sets a range of positions that are past all the stored ones.
+fn Vector.put_run(edit self, start: Int, end: Int, value: T) {
+  proved require 0 <= start <= end <= @size and @ends_before(start)
+  claim @size == old @size and @background == old @background and @ends_before(end)
+  claim every p: Int {
+    @at(p) == if start <= p < end { value } else { (old self).at(p) }
+  }
+
+  // A run of the background may be far too long to step through.
+  if value == @background { return }
+  for position in start..end {
+    invariant @size == old @size and @background == old @background and @ends_before(position)
+    invariant every p: Int {
+      @at(p) == if start <= p < position { value } else { (old self).at(p) }
+    }
+
+    @put_last(position, value)
+  }
+}
+
+// Copies in a vector, which may have another background, at an offset past all the stored
+// positions.
+fn Vector.put_vector(edit self, offset: Int, source: Vector<T>) {
+  proved require 0 <= offset and offset + source.size <= @size and @ends_before(offset)
+  claim @size == old @size and @background == old @background
+  claim @ends_before(offset + source.size)
+  claim every p in 0..offset { @at(p) == (old self).at(p) }
+  claim every p in offset..offset + source.size { @at(p) == source.at(p - offset) }
+
+  var done = 0
+  for i, entry in source.entries {
+    invariant @size == old @size and @background == old @background
+    invariant done == if i == 0 { 0 } else { source.entries[i - 1].position + 1 }
+    invariant @ends_before(offset + done)
+    invariant every p in 0..offset { @at(p) == (old self).at(p) }
+    invariant every p in offset..offset + done { @at(p) == source.at(p - offset) }
+
+    @put_run(offset + done, offset + entry.position, source.background)
+    @put_last(offset + entry.position, entry.value)
+    done = entry.position + 1
+  }
+
+  @put_run(offset + done, offset + source.size, source.background)
 }
 
 fn Vector.lookup(self, position: Int) -> T {
@@ -238,6 +332,11 @@ pub spec fn Vector.at(self, position: Int) -> T {
   @entries[index].value
 }
 
+// How many times the full list has a value.
+pub spec fn Vector.occurrences(self, value: T) -> Int {
+  range_list(0, @size).count(position => @at(position) == value)
+}
+
 // The position of the entry at an index. Past the last entry, it's the end of the vector.
 spec fn Vector.position_of(self, index: Int) -> Int {
   if 0 <= index < @entries.size { @entries[index].position } else { @size }
@@ -252,4 +351,21 @@ spec fn is_ascending<T: Key + Copy + Owned>(entries: [Entry<T>]) -> Bool {
   every i in 0..entries.size {
     every j in 0..i { entries[j].position < entries[i].position }
   }
+}
+
+// Counting entries gives the same answer as counting in the full list, up to any position.
+proof fn occurrences_below<T: Key + Copy + Owned>(vector: Vector<T>, value: T, end: Int) {
+  require 0 <= end <= vector.size
+
+  spec below = vector.entries.find_where(entry => entry.position >= end) else vector.entries.size
+  claim range_list(0, end).count(p => vector.at(p) == value)
+    == if value == vector.background {
+      end - below
+    } else {
+      vector.entries[..below].count(entry => entry.value == value)
+    }
+
+  decreases end
+
+  if end > 0 { occurrences_below(vector, value, end - 1) }
 }

@@ -13,6 +13,10 @@ fn expect_holds(vector: Vector<Int>, values: [Int], background: Int) {
   expect vector.to_list() == values
   for position in -1..=values.size { expect vector.get(position) == values.get(position) }
 
+  for value in -1..=3 {
+    expect vector.count(value) == values.count(held => held == value)
+  }
+
   var pairs = List<(Int, Int)>()
   for position, value in values {
     if value != background { pairs.push((position, value)) }
@@ -51,6 +55,7 @@ test "problems say what was wrong" {
   expect "{Problem.out_of_range(5, 3)}" == "position 5 is outside a vector of size 3"
   expect "{Problem.repeated_position(4)}" == "position 4 is given more than once"
   expect "{Problem.bad_range(2, 1, 3)}" == "2..1 isn't a range in a vector of size 3"
+  expect "{Problem.too_long}" == "the joined vector's size doesn't fit in an Int"
 }
 
 test "every slice agrees with the list's, and any other range is refused" (sample: Sample) {
@@ -86,4 +91,26 @@ test "the far end of the longest vector can be sliced and gathered" {
   expect_holds(vector.gather([size - 2, 5, 0, size - 2]), [9, 1, 8, 9], 1)
   expect vector.slice(1, size).pairs() == [(size - 3, 9)]
   expect vector.slice(Int.min_value(), size) fails :bad_range(_, _, _)
+}
+
+test "concat joins the lists, and keeps the commoner background" (left: Sample, right: Sample) {
+  values = left.values() + right.values()
+  ours = values.count(value => value == left.background)
+  theirs = values.count(value => value == right.background)
+  background = if ours >= theirs { left.background } else { right.background }
+  expect_holds(left.vector().concat(right.vector()), values, background)
+}
+
+test "a short vector doesn't force a long one to be written out" {
+  long = Vector.new(1 << 60, 0)
+  short = Vector.new(2, 1)
+  expect short.concat(long).pairs() == [(0, 1), (1, 1)]
+  expect long.concat(short).pairs() == [(1 << 60, 1), ((1 << 60) + 1, 1)]
+  expect long.concat(long) == Vector.new(1 << 61, 0)
+}
+
+test "concat refuses only a size that doesn't fit" {
+  almost = Vector.new(Int.max_value() - 1, 0)
+  expect almost.concat(Vector.new(1, 0)).size == Int.max_value()
+  expect almost.concat(Vector.new(2, 0)) fails :too_long
 }
