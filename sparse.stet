@@ -252,10 +252,75 @@ pub fn Vector.concat(self, other: Vector<T>) -> Vector<T> fails Problem {
   joined
 }
 
+// Applies a function to every value. It's called once for the background, which gives the result's
+// background, and once for each entry.
+//
+// If it fails, so does this call, with the failure that the full list would have met first. It may
+// fail on a background that no position holds, and then the result's first value takes that role.
+// Only an empty vector, which has no first value, passes such a failure on.
+pub fn Vector.map<T: Key + Copy + Owned, R: Key + Copy + Owned, E>(
+  self,
+  f: pure fn(T) -> R fails E,
+) -> Vector<R> fails E {
+  claim if @size > 0 {
+    succeeds == every p in 0..@size { f(@at(p)) succeeds }
+  }
+
+  claim if @size == 0 { succeeds == (f(@background) succeeds) }
+  claim if succeeds { result.size == @size }
+  claim if succeeds {
+    every p in 0..@size { result.at(p) == f(@at(p)) }
+  }
+
+  claim if f(@background) returns background {
+    if succeeds { result.background == background }
+  }
+
+  background = f(@background) catch problem {
+    if @size == 0 { fail problem }
+    return tabulate(@size, position => f(@lookup(position)))
+  }
+
+  var mapped = Vector<R>.uniform(@size, background)
+  for i, entry in @entries {
+    invariant mapped.size == @size and mapped.background == background
+    invariant mapped.ends_before(@position_of(i))
+    invariant every p in 0..@position_of(i) { f(@at(p)) succeeds and mapped.at(p) == f(@at(p)) }
+
+    prove @at(entry.position) == entry.value
+    mapped.put_last(entry.position, f(entry.value))
+  }
+
+  mapped
+}
+
 fn Vector.uniform(size: Int, background: T) -> Vector<T> {
   proved require size >= 0
 
   Vector { size, background, entries: [] }
+}
+
+// Works out each position in turn, and takes the first value as the background. This is for a
+// function that has failed on the background. It will fail again at the first position that isn't
+// stored, so the loop is never much longer than the entries.
+fn tabulate<R: Key + Copy + Owned, E>(size: Int, value_at: fn(Int) -> R fails E) -> Vector<R>
+    fails E {
+  proved require size > 0
+  claim succeeds == every p in 0..size { value_at(p) succeeds }
+  claim if succeeds { result.size == size }
+  claim if succeeds {
+    every p in 0..size { result.at(p) == value_at(p) }
+  }
+
+  var vector = Vector<R>.uniform(size, value_at(0))
+  for position in 1..size {
+    invariant vector.size == size and vector.ends_before(position)
+    invariant every p in 0..position { value_at(p) succeeds and vector.at(p) == value_at(p) }
+
+    vector.put_last(position, value_at(position))
+  }
+
+  vector
 }
 
 // Sets a position that's past all the stored ones. Every entry is stored by this function.

@@ -114,3 +114,37 @@ test "concat refuses only a size that doesn't fit" {
   expect almost.concat(Vector.new(1, 0)).size == Int.max_value()
   expect almost.concat(Vector.new(2, 0)) fails :too_long
 }
+
+// Any function of a digit. It fails where it has no answer.
+type Function { answers: [Digit?; 3] }
+data Rejected { input: Int }
+
+fn Function.apply(self, input: Int) -> Int { @answers[input] else fail Rejected { input } }
+
+test "map agrees with mapping the list, and fails as it does" (sample: Sample, f: Function) {
+  values = sample.values()
+  vector = sample.vector()
+  expected = values.map(value => f.apply(value)) catch rejected {
+    expect vector.map(value => f.apply(value)) fails Rejected { input: rejected.input }
+    return
+  }
+
+  background = f.apply(sample.background) catch _ { expected.first() else return }
+  expect_holds(vector.map(value => f.apply(value)), expected, background)
+}
+
+fn share_of(total: Int, parts: Int) -> Int {
+  total.checked_div(parts) else fail Rejected { input: parts }
+}
+
+test "a function may fail on a background that no position holds" {
+  counts = Vector.new(1 << 60, 0, [(4, 2), (9, 3)])
+  expect counts.map(n => share_of(12, n)) fails Rejected { input: 0 }
+  expect_holds(counts.gather([4, 9]).map(n => share_of(12, n)), [6, 4], 6)
+  expect counts.gather([]).map(n => share_of(12, n)) fails Rejected { input: 0 }
+}
+
+test "map may change the type, and drops entries that become the background" {
+  labels = Vector.new(1 << 60, 0, [(1, 4), (2, 7)]).map(n => "remainder {n % 2}")
+  expect labels.background == "remainder 0" and labels.pairs() == [(2, "remainder 1")]
+}
