@@ -10,3 +10,11 @@ pub data NoAnswer {}
 pub fn map_by_table(vector: Vector<Int>, answers: Map<Int, Int>) -> Vector<Int> {
   vector.map(value => answers.get(value) else fail NoAnswer {})
 }
+
+pub fn combine_by_table(
+  left: Vector<Int>,
+  right: Vector<Int>,
+  answers: Map<(Int, Int), Int>,
+) -> Vector<Int> {
+  left.combine(right, (a, b) => answers.get((a, b)) else fail NoAnswer {})
+}

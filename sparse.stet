@@ -26,6 +26,7 @@ pub type Problem =
   | repeated_position(Int)
   | bad_range(start: Int, end: Int, size: Int)
   | too_long
+  | different_sizes(left: Int, right: Int)
 
 Problem is Shown {
   fn text(self) -> Text {
@@ -35,6 +36,7 @@ Problem is Shown {
       :repeated_position(position) => "position {position} is given more than once"
       :bad_range(start, end, size) => "{start}..{end} isn't a range in a vector of size {size}"
       :too_long => "the joined vector's size doesn't fit in an Int"
+      :different_sizes(left, right) => "vectors of sizes {left} and {right} can't be combined"
     }
   }
 }
@@ -294,6 +296,72 @@ pub fn Vector.map<T: Key + Copy + Owned, R: Key + Copy + Owned, E>(
   mapped
 }
 
+// Applies a function to the two values at each position. It's called once for the two backgrounds,
+// which gives the result's background, and once for each position that either side stores. Its
+// failures are treated as they are by `map`.
+pub fn Vector.combine<T: Key + Copy + Owned, U: Key + Copy + Owned, R: Key + Copy + Owned, E>(
+  self,
+  other: Vector<U>,
+  f: pure fn(T, U) -> R fails E,
+) -> Vector<R> fails Problem | E {
+  claim if @size != other.size {
+    fails
+  } else if @size == 0 {
+    succeeds == (f(@background, other.background) succeeds)
+  } else {
+    succeeds == every p in 0..@size { f(@at(p), other.at(p)) succeeds }
+  }
+
+  claim if succeeds { result.size == @size }
+  claim if succeeds {
+    every p in 0..@size { result.at(p) == f(@at(p), other.at(p)) }
+  }
+
+  claim if f(@background, other.background) returns background {
+    if succeeds { result.background == background }
+  }
+
+  if @size != other.size { fail Problem.different_sizes(@size, other.size) }
+  background = f(@background, other.background) catch problem {
+    if @size == 0 { fail problem }
+    return tabulate(@size, position => f(@lookup(position), other.lookup(position)))
+  }
+
+  var combined = Vector<R>.uniform(@size, background)
+  var i = 0, j = 0
+  while i < @entries.size or j < other.entries.size {
+    invariant 0 <= i <= @entries.size and 0 <= j <= other.entries.size
+    invariant combined.size == @size and combined.background == background
+    invariant i == 0 or @position_of(i - 1) < other.position_of(j)
+    invariant j == 0 or other.position_of(j - 1) < @position_of(i)
+    invariant combined.ends_before(min(@position_of(i), other.position_of(j)))
+    invariant every p in 0..min(@position_of(i), other.position_of(j)) {
+      f(@at(p), other.at(p)) succeeds and combined.at(p) == f(@at(p), other.at(p))
+    }
+
+    decreases @entries.size - i + other.entries.size - j
+
+    left = @position_of(i)
+    right = other.position_of(j)
+    if left < right {
+      prove @at(left) == @entries[i].value and other.at(left) == other.background
+      combined.put_last(left, f(@entries[i].value, other.background))
+      i += 1
+    } else if right < left {
+      prove @at(right) == @background and other.at(right) == other.entries[j].value
+      combined.put_last(right, f(@background, other.entries[j].value))
+      j += 1
+    } else {
+      prove @at(left) == @entries[i].value and other.at(left) == other.entries[j].value
+      combined.put_last(left, f(@entries[i].value, other.entries[j].value))
+      i += 1
+      j += 1
+    }
+  }
+
+  combined
+}
+
 fn Vector.uniform(size: Int, background: T) -> Vector<T> {
   proved require size >= 0
 
@@ -389,6 +457,11 @@ fn Vector.lookup(self, position: Int) -> T {
   }
 }
 
+// The position of the entry at an index. Past the last entry, it's the end of the vector.
+fn Vector.position_of(self, index: Int) -> Int {
+  if 0 <= index < @entries.size { @entries[index].position } else { @size }
+}
+
 // The claims above are written in terms of these definitions, which are never compiled.
 
 // The value that the full list has at a position.
@@ -400,11 +473,6 @@ pub spec fn Vector.at(self, position: Int) -> T {
 // How many times the full list has a value.
 pub spec fn Vector.occurrences(self, value: T) -> Int {
   range_list(0, @size).count(position => @at(position) == value)
-}
-
-// The position of the entry at an index. Past the last entry, it's the end of the vector.
-spec fn Vector.position_of(self, index: Int) -> Int {
-  if 0 <= index < @entries.size { @entries[index].position } else { @size }
 }
 
 // Whether nothing is stored at this position or after it.

@@ -56,6 +56,7 @@ test "problems say what was wrong" {
   expect "{Problem.repeated_position(4)}" == "position 4 is given more than once"
   expect "{Problem.bad_range(2, 1, 3)}" == "2..1 isn't a range in a vector of size 3"
   expect "{Problem.too_long}" == "the joined vector's size doesn't fit in an Int"
+  expect "{Problem.different_sizes(2, 3)}" == "vectors of sizes 2 and 3 can't be combined"
 }
 
 test "every slice agrees with the list's, and any other range is refused" (sample: Sample) {
@@ -147,4 +148,60 @@ test "a function may fail on a background that no position holds" {
 test "map may change the type, and drops entries that become the background" {
   labels = Vector.new(1 << 60, 0, [(1, 4), (2, 7)]).map(n => "remainder {n % 2}")
   expect labels.background == "remainder 0" and labels.pairs() == [(2, "remainder 1")]
+}
+
+// Two full lists of one size, and their backgrounds.
+type Samples { digits: List<(Digit, Digit)>, backgrounds: (Digit, Digit) }
+
+fn Samples.left(self) -> Vector<Int> {
+  Sample { digits: @digits.map(pair => pair.0), background: @backgrounds.0 }.vector()
+}
+
+fn Samples.right(self) -> Vector<Int> {
+  Sample { digits: @digits.map(pair => pair.1), background: @backgrounds.1 }.vector()
+}
+
+// Any function of two digits. It fails for two pairs at most, so that long lists often succeed.
+type Operator { answers: [Digit; 9], rejected: (Digit, Digit)?, also_rejected: (Digit, Digit)? }
+
+fn Operator.apply(self, a: Int, b: Int) -> Int {
+  input = 3 * a + b
+  for refusal in [@rejected, @also_rejected] {
+    if refusal is some((x, y)) and x == a and y == b { fail Rejected { input } }
+  }
+
+  @answers[input]
+}
+
+test "combine agrees with zipping the lists, and fails as that does" (
+  samples: Samples,
+  f: Operator,
+) {
+  left = samples.left()
+  right = samples.right()
+  expected = samples.digits.map(((a, b)) => f.apply(a, b)) catch rejected {
+    expect left.combine(right, (a, b) => f.apply(a, b)) fails Rejected { input: rejected.input }
+    return
+  }
+
+  background = f.apply(left.background, right.background) catch _ { expected.first() else return }
+  expect_holds(left.combine(right, (a, b) => f.apply(a, b)), expected, background)
+}
+
+test "combine joins different types, and combines the backgrounds" {
+  counts = Vector.new(1 << 60, 2, [(0, 1), (7, 4)])
+  words = Vector<Text>.new(1 << 60, "ab", [(0, "abab"), (9, "c")])
+  repeated = counts.combine(words, (count, word) => word.repeat(count))
+  expect repeated.background == "abab" and repeated.pairs() == [(7, "abababab"), (9, "cc")]
+}
+
+test "a function may fail on two backgrounds that never meet" {
+  totals = Vector.new(2, 12, [(0, 20)])
+  expect_holds(totals.combine(Vector.new(2, 0, [(0, 4), (1, 2)]), share_of), [5, 6], 5)
+  expect totals.combine(Vector.new(2, 0, [(0, 4)]), share_of) fails Rejected { input: 0 }
+  expect Vector.new(0, 12).combine(Vector.new(0, 0), share_of) fails Rejected { input: 0 }
+}
+
+test "vectors of different sizes can't be combined" {
+  expect Vector.new(2, 0).combine(Vector.new(3, 0), (a, b) => a + b) fails :different_sizes(2, 3)
 }
