@@ -18,3 +18,12 @@ pub fn combine_by_table(
 ) -> Vector<Int> {
   left.combine(right, (a, b) => answers.get((a, b)) else fail NoAnswer {})
 }
+
+pub fn absorb_by_table(
+  left: Vector<Int>,
+  right: Vector<Int>,
+  absorbing: Int,
+  answers: Map<(Int, Int), Int>,
+) -> Vector<Int> {
+  left.combine_absorbing(right, absorbing, (a, b) => answers.get((a, b)) else fail NoAnswer {})
+}

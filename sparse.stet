@@ -362,6 +362,102 @@ pub fn Vector.combine<T: Key + Copy + Owned, U: Key + Copy + Owned, R: Key + Cop
   combined
 }
 
+// Like `combine`, for a function with an absorbing value, as multiplication has 0. The result holds
+// that value wherever either side does, and the function is never called with it. That's taken on
+// trust: for a function that wouldn't have returned it, the result differs from `combine`'s.
+//
+// If one side's background is the absorbing value, only that side's entries are visited. If both
+// are, only those of the side that has fewer.
+pub fn Vector.combine_absorbing<T: Key + Copy + Owned, E>(
+  self,
+  other: Vector<T>,
+  absorbing: T,
+  f: pure fn(T, T) -> T fails E,
+) -> Vector<T> fails Problem | E {
+  claim if @size != other.size {
+    fails
+  } else if @size == 0 {
+    succeeds == (absorb(@background, other.background, absorbing, f) succeeds)
+  } else {
+    succeeds == every p in 0..@size { absorb(@at(p), other.at(p), absorbing, f) succeeds }
+  }
+
+  claim if succeeds { result.size == @size }
+  claim if succeeds {
+    every p in 0..@size {
+      result.at(p)
+        == if @at(p) == absorbing or other.at(p) == absorbing {
+          absorbing
+        } else {
+          f(@at(p), other.at(p))
+        }
+    }
+  }
+
+  claim if absorb(@background, other.background, absorbing, f) returns background {
+    if succeeds { result.background == background }
+  }
+
+  if @size != other.size { fail Problem.different_sizes(@size, other.size) }
+
+  left_absorbs = @background == absorbing
+  right_absorbs = other.background == absorbing
+  if left_absorbs and (not right_absorbs or @entries.size <= other.entries.size) {
+    @combine_at_entries(other, (a, b) => absorb(a, b, absorbing, f))
+  } else if right_absorbs {
+    other.combine_at_entries(self, (b, a) => absorb(a, b, absorbing, f))
+  } else {
+    @combine(other, (a, b) => absorb(a, b, absorbing, f))
+  }
+}
+
+fn absorb<T: Key + Copy + Owned, E>(a: T, b: T, absorbing: T, f: pure fn(T, T) -> T fails E) -> T
+    fails E {
+  if a == absorbing or b == absorbing { absorbing } else { f(a, b) }
+}
+
+// Combines the values at this vector's entries, and leaves its background everywhere else.
+fn Vector.combine_at_entries<T: Key + Copy + Owned, E>(
+  self,
+  other: Vector<T>,
+  f: fn(T, T) -> T fails E,
+) -> Vector<T> fails E {
+  claim succeeds == every p in 0..@size { @at(p) == @background or f(@at(p), other.at(p)) succeeds }
+  claim if succeeds { result.size == @size and result.background == @background }
+  claim if succeeds {
+    every p in 0..@size {
+      result.at(p) == if @at(p) == @background { @background } else { f(@at(p), other.at(p)) }
+    }
+  }
+
+  var combined = Vector.uniform(@size, @background), j = 0
+  for i, entry in @entries {
+    invariant combined.size == @size and combined.background == @background
+    invariant combined.ends_before(@position_of(i))
+    invariant 0 <= j <= other.entries.size
+      and (j == 0 or other.position_of(j - 1) < @position_of(i))
+    invariant every p in 0..@position_of(i) {
+      if @at(p) == @background {
+        combined.at(p) == @background
+      } else {
+        f(@at(p), other.at(p)) succeeds and combined.at(p) == f(@at(p), other.at(p))
+      }
+    }
+
+    j = other.seek(j, entry.position)
+    prove @at(entry.position) == entry.value
+    if other.entries.get(j) is some(partner) and partner.position == entry.position {
+      prove other.at(entry.position) == partner.value
+      combined.put_last(entry.position, f(entry.value, partner.value))
+    } else {
+      prove other.at(entry.position) == other.background
+      combined.put_last(entry.position, f(entry.value, other.background))
+    }
+  }
+
+  combined
+}
+
 fn Vector.uniform(size: Int, background: T) -> Vector<T> {
   proved require size >= 0
 
@@ -460,6 +556,28 @@ fn Vector.lookup(self, position: Int) -> T {
 // The position of the entry at an index. Past the last entry, it's the end of the vector.
 fn Vector.position_of(self, index: Int) -> Int {
   if 0 <= index < @entries.size { @entries[index].position } else { @size }
+}
+
+// Returns the index of the first entry that's at a position or after it, starting from an index
+// that isn't past that one. The steps double, so it takes the logarithm of the distance that it
+// moves.
+fn Vector.seek(self, start: Int, position: Int) -> Int {
+  proved require 0 <= start <= @entries.size and (start == 0 or @position_of(start - 1) < position)
+  claim 0 <= result <= @entries.size
+  claim every i, entry in @entries { (i < result) == (entry.position < position) }
+
+  var low = start, step = 1
+  while step <= @entries.size - low and @entries[low + step - 1].position < position {
+    invariant 0 <= low <= @entries.size and step >= 1
+    invariant low == 0 or @position_of(low - 1) < position
+    decreases @entries.size - low
+
+    low += step
+    step *= 2
+  }
+
+  high = min(low + step, @entries.size)
+  low + @entries[low..high].partition_point(entry => entry.position < position)
 }
 
 // The claims above are written in terms of these definitions, which are never compiled.

@@ -205,3 +205,60 @@ test "a function may fail on two backgrounds that never meet" {
 test "vectors of different sizes can't be combined" {
   expect Vector.new(2, 0).combine(Vector.new(3, 0), (a, b) => a + b) fails :different_sizes(2, 3)
 }
+
+test "an absorbing value wins wherever it is, for any backgrounds" (samples: Samples, f: Operator) {
+  absorbing = each(0..=2)
+  left = samples.left()
+  right = samples.right()
+  expected = samples.digits.map(((a, b)) => f.apply_absorbing(a, b, absorbing)) catch rejected {
+    expect left.combine_absorbing(right, absorbing, (a, b) => f.apply(a, b)) fails Rejected {
+      input: rejected.input,
+    }
+
+    return
+  }
+
+  background = f.apply_absorbing(left.background, right.background, absorbing) catch _ {
+    expected.first() else return
+  }
+
+  expect_holds(
+    left.combine_absorbing(right, absorbing, (a, b) => f.apply(a, b)),
+    expected,
+    background,
+  )
+}
+
+fn Operator.apply_absorbing(self, a: Int, b: Int, absorbing: Int) -> Int {
+  if [a, b].has(absorbing) { absorbing } else { @apply(a, b) }
+}
+
+test "declaring a value that does absorb never changes the result" (samples: Samples) {
+  left = samples.left()
+  right = samples.right()
+  expect left.combine_absorbing(right, 0, (a, b) => a * b) == left.combine(right, (a, b) => a * b)
+  expect left.combine_absorbing(right, 2, max) == left.combine(right, max)
+}
+
+test "entries are matched however many lie between them" {
+  stride = each(1, 2, 3, 7, 8, 9, 64, 299)
+  many = Vector.from_list(List.filled_by(300, p => if p % 5 == 0 { 0 } else { p }), 0)
+  few = Vector.from_list(List.filled_by(300, p => if p % stride == 0 { 2 } else { 0 }), 0)
+  expected = List.filled_by(300, p => if p % stride == 0 and p % 5 != 0 { 2 * p } else { 0 })
+  expect_holds(few.combine_absorbing(many, 0, (a, b) => a * b), expected, 0)
+}
+
+// Visiting the denser side would take billions of steps, and far more than a test's time.
+test "only the sparser side is visited, whichever side that is" {
+  size = 100_000
+  many = Vector.from_list(List.filled(size, 3), each(0, 1))
+  for position in 0..size by 4 {
+    few = Vector.new(size, 0, [(position, 2)])
+    expect few.combine_absorbing(many, 0, (a, b) => a * b).pairs() == [(position, 6)]
+    expect many.combine_absorbing(few, 0, (a, b) => a * b).pairs() == [(position, 6)]
+  }
+}
+
+test "an absorbing value doesn't excuse different sizes" {
+  expect Vector.new(2, 0).combine_absorbing(Vector.new(3, 0), 0, min) fails :different_sizes(2, 3)
+}
