@@ -262,3 +262,33 @@ test "only the sparser side is visited, whichever side that is" {
 test "an absorbing value doesn't excuse different sizes" {
   expect Vector.new(2, 0).combine_absorbing(Vector.new(3, 0), 0, min) fails :different_sizes(2, 3)
 }
+
+test "rebase picks the most common value, and changes none" (sample: Sample) {
+  values = sample.values()
+  var best: Int = sample.background
+  for candidate in values {
+    if values.count(value => value == candidate) > values.count(value => value == best) {
+      best = candidate
+    }
+  }
+
+  expect_holds(sample.vector().rebase(), values, best)
+}
+
+fn rebased_background(values: [Int], background: Int) -> Int {
+  Vector.from_list(values, background).rebase().background
+}
+
+test rebased_background {
+  [5, 5, 0], 0       => 5
+  [5, 5, 0, 0], 0    => 0
+  [5, 5, 0, 0, 7], 0 => 0
+  [7, 5, 5, 7, 0], 0 => 7
+  [3, 2, 1], 9       => 3
+  [], 9              => 9
+}
+
+test "rebasing a long vector doesn't step through it" {
+  vector = Vector.new(Int.max_value(), 0, [(3, 1), (4, 1)])
+  expect vector.rebase() == vector
+}
