@@ -4,8 +4,12 @@
 
 pub module
 
+import ./real
+
+pub type Real = real.Real
+
 // Values have to be keys, because their `==` is exact: a value that equals the background can be
-// dropped with nothing lost.
+// dropped with nothing lost. A float's isn't, so put floats in a Real.
 pub type Vector<T: Key + Copy + Owned> {
   pub readonly size: Int,
   pub readonly background: T,

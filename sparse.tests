@@ -292,3 +292,14 @@ test "rebasing a long vector doesn't step through it" {
   vector = Vector.new(Int.max_value(), 0, [(3, 1), (4, 1)])
   expect vector.rebase() == vector
 }
+
+test "a background of NaN isn't stored" {
+  readings = Vector.from_list([F64.nan(), 2.5, F64.nan()].map(Real.new), Real(F64.nan()))
+  expect readings.pairs() == [(1, Real(2.5))]
+  expect readings.map(x => Real(x.value() * 2.0)).pairs() == [(1, Real(5.0))]
+}
+
+test "a negative zero keeps its sign beside a background of zero" {
+  inverses = Vector.new(2, Real(0.0), [(1, Real(-0.0))]).map(x => Real(1.0 / x.value()))
+  expect inverses.to_list() == [Real(F64.infinity()), Real(-F64.infinity())]
+}

@@ -1,0 +1,20 @@
+// A float that a vector can hold.
+//
+// An F64's `==` can't decide what to store: it takes -0 for 0, which would lose the sign, and no
+// NaN equals a background of NaN. A Real compares bits, so -0 and 0 differ, and all NaNs are one
+// value.
+pub type Real { bits: u64 }
+
+Real is Equal
+
+Real is Shown {
+  fn text(self) -> Text { "{@value()}" }
+}
+
+pub fn Real.new(value: F64) -> Real {
+  claim identical(result.value(), value)
+
+  Real { bits: value.bits() }
+}
+
+pub fn Real.value(self) -> F64 { F64.from_bits(@bits) }
