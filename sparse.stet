@@ -4,6 +4,8 @@
 
 pub module
 
+must only panic explicitly
+
 import ./real
 
 pub type Real = real.Real
@@ -332,9 +334,11 @@ pub fn Vector.combine<T: Key + Copy + Owned, U: Key + Copy + Owned, R: Key + Cop
   }
 
   var combined = Vector<R>.uniform(@size, background)
+  lefts = @entries
+  rights = other.entries
   var i = 0, j = 0
-  while i < @entries.size or j < other.entries.size {
-    invariant 0 <= i <= @entries.size and 0 <= j <= other.entries.size
+  while i < lefts.size or j < rights.size {
+    invariant 0 <= i <= lefts.size and 0 <= j <= rights.size
     invariant combined.size == @size and combined.background == background
     invariant i == 0 or @position_of(i - 1) < other.position_of(j)
     invariant j == 0 or other.position_of(j - 1) < @position_of(i)
@@ -343,21 +347,21 @@ pub fn Vector.combine<T: Key + Copy + Owned, U: Key + Copy + Owned, R: Key + Cop
       f(@at(p), other.at(p)) succeeds and combined.at(p) == f(@at(p), other.at(p))
     }
 
-    decreases @entries.size - i + other.entries.size - j
+    decreases lefts.size - i + rights.size - j
 
-    left = @position_of(i)
-    right = other.position_of(j)
-    if left < right {
-      prove @at(left) == @entries[i].value and other.at(left) == other.background
-      combined.put_last(left, f(@entries[i].value, other.background))
+    spec position = min(@position_of(i), other.position_of(j))
+    prove @at(position) == if @position_of(i) == position { lefts[i].value } else { @background }
+    prove other.at(position)
+      == if other.position_of(j) == position { rights[j].value } else { other.background }
+
+    if j >= rights.size or (i < lefts.size and lefts[i].position < rights[j].position) {
+      combined.put_last(lefts[i].position, f(lefts[i].value, other.background))
       i += 1
-    } else if right < left {
-      prove @at(right) == @background and other.at(right) == other.entries[j].value
-      combined.put_last(right, f(@background, other.entries[j].value))
+    } else if i >= lefts.size or rights[j].position < lefts[i].position {
+      combined.put_last(rights[j].position, f(@background, rights[j].value))
       j += 1
     } else {
-      prove @at(left) == @entries[i].value and other.at(left) == other.entries[j].value
-      combined.put_last(left, f(@entries[i].value, other.entries[j].value))
+      combined.put_last(lefts[i].position, f(lefts[i].value, rights[j].value))
       i += 1
       j += 1
     }
@@ -616,11 +620,6 @@ fn Vector.lookup(self, position: Int) -> T {
   }
 }
 
-// The position of the entry at an index. Past the last entry, it's the end of the vector.
-fn Vector.position_of(self, index: Int) -> Int {
-  if 0 <= index < @entries.size { @entries[index].position } else { @size }
-}
-
 // Returns the index of the first entry that's at a position or after it, starting from an index
 // that isn't past that one. The steps double, so it takes the logarithm of the distance that it
 // moves.
@@ -654,6 +653,11 @@ pub spec fn Vector.at(self, position: Int) -> T {
 // How many times the full list has a value.
 pub spec fn Vector.occurrences(self, value: T) -> Int {
   range_list(0, @size).count(position => @at(position) == value)
+}
+
+// The position of the entry at an index. Past the last entry, it's the end of the vector.
+spec fn Vector.position_of(self, index: Int) -> Int {
+  if 0 <= index < @entries.size { @entries[index].position } else { @size }
 }
 
 // Whether nothing is stored at this position or after it.
