@@ -1,0 +1,27 @@
+// A program that uses the package. A shop has a billion products, and nearly all of them have the
+// same price and no orders.
+import sparse { Vector }
+
+const products = 1_000_000_000
+
+fn show(title: Str, vector: Vector<Int>) {
+  Console.print("{title}: {vector.background} except {vector.pairs()}")
+}
+
+fn main() {
+  prices = Vector.new(products, 500, [(7, 900), (42, 250)])
+  discounts = Vector.new(products, 50, [(7, 450), (99, 0)])
+  orders = Vector.new(products, 0, [(42, 3), (123_456_789, 2)])
+
+  // Product 7 ends up at the usual price, so it's no longer stored.
+  sale = prices.combine(discounts, (price, discount) => price - discount)
+  show("Sale prices", sale)
+
+  // Nothing times any price is nothing, so only the two ordered products are visited.
+  show("Takings", sale.combine_absorbing(orders, 0, (price, count) => price * count))
+  show("With tax", sale.map(price => price * 120 / 100))
+
+  shelf = sale.slice(41, 43).concat(sale.gather([42, 99, 42]))
+  Console.print("Shelf: {shelf.to_list()}")
+  show("Shelf, rebased", shelf.rebase())
+}

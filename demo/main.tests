@@ -1,0 +1,14 @@
+import system { FakeLog, FakeStdout }
+
+test "the demo prices a billion products" {
+  var stdout = FakeStdout.new()
+  code = with Console = edit stdout, Log = FakeLog.new() { main() }
+  expect code == 0
+  expect stdout.out.utf8_lossy().lines() == [
+    "Sale prices: 450 except [(42, 200), (99, 500)]",
+    "Takings: 0 except [(42, 600), (123456789, 900)]",
+    "With tax: 540 except [(42, 240), (99, 600)]",
+    "Shelf: [450, 200, 200, 500, 200]",
+    "Shelf, rebased: 200 except [(0, 450), (3, 500)]",
+  ]
+}
