@@ -27,3 +27,26 @@ pub fn absorb_by_table(
 ) -> Vector<Int> {
   left.combine_absorbing(right, absorbing, (a, b) => answers.get((a, b)) else fail NoAnswer {})
 }
+
+// Any function for which a value really is absorbing.
+fn absorbing_function(a: Int, b: Int, absorbing: Int, answers: Map<(Int, Int), Int>) -> Int {
+  if a == absorbing or b == absorbing { return absorbing }
+  answers.get((a, b)) else absorbing
+}
+
+// Declaring a value that really is absorbing changes neither a value nor the background.
+pub fn skipping_is_safe(
+  left: Vector<Int>,
+  right: Vector<Int>,
+  absorbing: Int,
+  answers: Map<(Int, Int), Int>,
+  position: Int,
+) -> Bool {
+  require left.size == right.size
+  claim succeeds and result
+
+  skipped =
+    left.combine_absorbing(right, absorbing, (a, b) => absorbing_function(a, b, absorbing, answers))
+  merged = left.combine(right, (a, b) => absorbing_function(a, b, absorbing, answers))
+  skipped.background == merged.background and skipped.get(position) == merged.get(position)
+}

@@ -122,7 +122,12 @@ pub fn Vector.get(self, position: Int) -> T? {
 }
 
 // How many positions differ from the background.
-pub fn Vector.stored_count(self) -> Int { @entries.size }
+pub fn Vector.stored_count(self) -> Int {
+  claim result == @size - @occurrences(@background)
+
+  proof occurrences_below(self, @background, @size)
+  @entries.size
+}
 
 // How many positions hold a value.
 pub fn Vector.count(self, value: T) -> Int {
