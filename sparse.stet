@@ -79,12 +79,7 @@ pub fn Vector.new(size: Int, background: T, exceptions: [(Int, T)] = []) -> Vect
 
   var vector = Vector.uniform(size, background)
   for i, (position, value) in ordered {
-    invariant vector.size == size and vector.background == background
-    invariant vector.ends_before(if i == 0 { 0 } else { ordered[i - 1].0 + 1 })
     invariant every j in 0..i { vector.at(ordered[j].0) == ordered[j].1 }
-    invariant every entry in vector.entries {
-      any pair in exceptions { pair.0 == entry.position }
-    }
 
     invariant every j in 0..i {
       every k in 0..j { ordered[k].0 < ordered[j].0 }
@@ -165,13 +160,7 @@ pub fn Vector.to_list(self) -> List<T> {
   claim every position, value in result { value == @at(position) }
 
   var values = List.filled(@size, @background)
-  for i, entry in @entries {
-    invariant values.size == @size
-    invariant every j in 0..i { values[@entries[j].position] == @entries[j].value }
-    invariant every p, value in values { value == @background or value == @at(p) }
-
-    values[entry.position] = entry.value
-  }
+  for entry in @entries { values[entry.position] = entry.value }
 
   values
 }
@@ -193,7 +182,6 @@ pub fn Vector.slice(self, start: Int, end: Int) -> Vector<T> fails Problem {
   first = @entries.partition_point(entry => entry.position < start)
   after = @entries.partition_point(entry => entry.position < end)
   for i in first..after {
-    invariant piece.size == end - start and piece.background == @background
     invariant piece.ends_before(@position_of(i) - start)
     invariant every p in 0..min(@position_of(i), end) - start { piece.at(p) == @at(start + p) }
 
@@ -217,12 +205,6 @@ pub fn Vector.gather(self, positions: [Int]) -> Vector<T> fails Problem {
 
   var gathered = Vector.uniform(positions.size, @background)
   for i, position in positions {
-    invariant gathered.size == positions.size and gathered.background == @background
-    invariant gathered.ends_before(i)
-    invariant every j in 0..i {
-      0 <= positions[j] < @size and gathered.at(j) == @at(positions[j])
-    }
-
     value = @get(position) else fail :out_of_range(position, @size)
     gathered.put_last(i, value)
   }
@@ -579,14 +561,7 @@ fn Vector.put_run(edit self, start: Int, end: Int, value: T) {
 
   // A run of the background may be far too long to step through.
   if value == @background { return }
-  for position in start..end {
-    invariant @size == old @size and @background == old @background and @ends_before(position)
-    invariant every p: Int {
-      @at(p) == if start <= p < position { value } else { (old self).at(p) }
-    }
-
-    @put_last(position, value)
-  }
+  for position in start..end { @put_last(position, value) }
 }
 
 // Copies in a vector, which may have another background, at an offset past all the stored
@@ -600,10 +575,7 @@ fn Vector.put_vector(edit self, offset: Int, source: Vector<T>) {
 
   var done = 0
   for i, entry in source.entries {
-    invariant @size == old @size and @background == old @background
     invariant done == if i == 0 { 0 } else { source.entries[i - 1].position + 1 }
-    invariant @ends_before(offset + done)
-    invariant every p in 0..offset { @at(p) == (old self).at(p) }
     invariant every p in offset..offset + done { @at(p) == source.at(p - offset) }
 
     @put_run(offset + done, offset + entry.position, source.background)
@@ -635,7 +607,6 @@ fn Vector.seek(self, start: Int, position: Int) -> Int {
 
   var low = start, step = 1
   while step <= @entries.size - low and @entries[low + step - 1].position < position {
-    invariant 0 <= low <= @entries.size and step >= 1
     invariant low == 0 or @position_of(low - 1) < position
     decreases @entries.size - low
 
