@@ -19,7 +19,7 @@
 4. With an absorbing background, I only pay for the sparser side, and get the same answer.
 5. Rebasing changes no value, picks the most common one, and keeps my background on a tie.
 6. A position, range or size that doesn't fit is refused, and never clamped or ignored.
-7. Work and memory depend on what's stored, and not on the vector's length.
+7. Work and memory depend on what the inputs and the result store, and not on their length.
 
 ## Other rules
 - A position that's given twice is refused even if both values agree, since the caller may have
