@@ -24,4 +24,5 @@
 ## Other rules
 - A position that's given twice is refused even if both values agree, since the caller may have
   meant them to be added.
-- If several exceptions are wrong, one that's out of range is reported before one that's repeated.
+- If several things are wrong, a negative size is reported before any exception, then the first
+  position in the caller's list that's out of range, and then the lowest one that's repeated.

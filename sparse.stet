@@ -58,6 +58,15 @@ pub fn Vector.new(size: Int, background: T, exceptions: [(Int, T)] = []) -> Vect
         every j in 0..i { exceptions[j].0 != exceptions[i].0 }
       })
 
+  // A refusal names something that's really wrong.
+  claim if size < 0 {
+    fails :negative_size(size)
+  } else if exceptions.first_where(pair => not 0 <= pair.0 < size) is some((position, _)) {
+    fails :out_of_range(position, size)
+  } else if fails {
+    fails :repeated_position(position) and exceptions.count(pair => pair.0 == position) > 1
+  }
+
   claim if succeeds { result.size == size and result.background == background }
   claim if succeeds {
     every pair in exceptions { result.at(pair.0) == pair.1 }
@@ -167,7 +176,8 @@ pub fn Vector.to_list(self) -> List<T> {
 
 // Returns the positions from start up to but not including end, with the same background.
 pub fn Vector.slice(self, start: Int, end: Int) -> Vector<T> fails Problem {
-  claim succeeds == (0 <= start <= end <= @size)
+  spec size = @size
+  claim if 0 <= start <= end <= size { succeeds } else { fails :bad_range(start, end, size) }
   claim if succeeds {
     result.size == end - start and result.background == @background
   }
@@ -194,7 +204,12 @@ pub fn Vector.slice(self, start: Int, end: Int) -> Vector<T> fails Problem {
 // Returns the values at the given positions, which may repeat and come in any order, with the same
 // background.
 pub fn Vector.gather(self, positions: [Int]) -> Vector<T> fails Problem {
-  claim succeeds == every position in positions { 0 <= position < @size }
+  spec size = @size
+  claim succeeds == every position in positions { 0 <= position < size }
+  claim if positions.first_where(position => not 0 <= position < size) is some(outside) {
+    fails :out_of_range(outside, size)
+  }
+
   claim if succeeds {
     result.size == positions.size and result.background == @background
   }
@@ -216,7 +231,7 @@ pub fn Vector.gather(self, positions: [Int]) -> Vector<T> fails Problem {
 // less to store, or this vector's on a tie. If they differ, each position that holds the other one
 // becomes an entry, and takes memory.
 pub fn Vector.concat(self, other: Vector<T>) -> Vector<T> fails Problem {
-  claim fails == (@size + other.size > Int.max_value())
+  claim if @size + other.size > Int.max_value() { fails :too_long } else { succeeds }
   claim if succeeds { result.size == @size + other.size }
   claim if succeeds {
     every p in 0..@size { result.at(p) == @at(p) }
@@ -297,8 +312,10 @@ pub fn Vector.combine<T: Key + Copy + Owned, U: Key + Copy + Owned, R: Key + Cop
   other: Vector<U>,
   f: pure fn(T, U) -> R fails E,
 ) -> Vector<R> fails Problem | E {
+  spec left_size = @size
+  spec right_size = other.size
   claim if @size != other.size {
-    fails
+    fails Problem.different_sizes(left_size, right_size)
   } else if @size == 0 {
     succeeds == (f(@background, other.background) succeeds)
   } else {
@@ -369,8 +386,10 @@ pub fn Vector.combine_absorbing<T: Key + Copy + Owned, E>(
   absorbing: T,
   f: pure fn(T, T) -> T fails E,
 ) -> Vector<T> fails Problem | E {
+  spec left_size = @size
+  spec right_size = other.size
   claim if @size != other.size {
-    fails
+    fails Problem.different_sizes(left_size, right_size)
   } else if @size == 0 {
     succeeds == (absorb(@background, other.background, absorbing, f) succeeds)
   } else {

@@ -43,6 +43,30 @@ test "a bad size or exception is refused" {
   expect Vector.new(3, 0, [(1, 4), (1, 4), (9, 4)]) fails :out_of_range(9, 3)
 }
 
+// Some of these are outside a small vector, and they often repeat.
+type Nearby = Int where -1 <= it <= 5
+
+test "exceptions are refused as a plain check would refuse them" (
+  size: Nearby,
+  given: List<(Nearby, Digit)>,
+  background: Digit,
+) {
+  exceptions = given.first_items(each(2, 4, 8)).map(((p, value)) => (Int(p), Int(value)))
+  positions = exceptions.map(pair => pair.0)
+  repeated = positions.filter(p => positions.count(other => other == p) > 1)
+  if size < 0 {
+    expect Vector<Int>.new(size, background, exceptions) fails :negative_size(size)
+  } else if positions.first_where(p => p < 0 or p >= size) is some(outside) {
+    expect Vector<Int>.new(size, background, exceptions) fails :out_of_range(outside, size)
+  } else if repeated.min() is some(lowest) {
+    expect Vector<Int>.new(size, background, exceptions) fails :repeated_position(lowest)
+  } else {
+    var values = List<Int>.filled(size, background)
+    for (position, value) in exceptions { values[position] = value }
+    expect_holds(Vector<Int>.new(size, background, exceptions), values, background)
+  }
+}
+
 test "a vector may be as long as the largest Int" {
   last = Int.max_value() - 1
   vector = Vector<Text>.new(last + 1, "off", [(last, "on")])
@@ -67,7 +91,7 @@ test "every slice agrees with the list's, and any other range is refused" (sampl
       if 0 <= start <= end <= values.size {
         expect_holds(vector.slice(start, end), values[start..end], sample.background)
       } else {
-        expect vector.slice(start, end) fails Problem.bad_range(_, _, _)
+        expect vector.slice(start, end) fails Problem.bad_range(start, end, values.size)
       }
     }
   }
@@ -83,6 +107,7 @@ test "gathering refuses a position outside the vector" {
   vector = Vector.new(3, 0, [(1, 5)])
   expect vector.gather([1, 3]) fails :out_of_range(3, 3)
   expect vector.gather([-1]) fails :out_of_range(-1, 3)
+  expect vector.gather([0, 7, -4, 2]) fails :out_of_range(7, 3)
 }
 
 test "the far end of the longest vector can be sliced and gathered" {
@@ -91,7 +116,7 @@ test "the far end of the longest vector can be sliced and gathered" {
   expect_holds(vector.slice(size - 3, size), [1, 9, 1], 1)
   expect_holds(vector.gather([size - 2, 5, 0, size - 2]), [9, 1, 8, 9], 1)
   expect vector.slice(1, size).pairs() == [(size - 3, 9)]
-  expect vector.slice(Int.min_value(), size) fails :bad_range(_, _, _)
+  expect vector.slice(Int.min_value(), size) fails :bad_range(Int.min_value(), size, size)
 }
 
 test "concat joins the lists, and keeps the commoner background" (left: Sample, right: Sample) {
