@@ -18,3 +18,6 @@ pub fn Real.new(value: F64) -> Real {
 }
 
 pub fn Real.value(self) -> F64 { F64.from_bits(@bits) }
+
+// Two Reals are equal only if their floats have the same bits, or are both NaN.
+pub proof fn equality_is_exact(a: F64, b: F64) { claim (Real(a) == Real(b)) == identical(a, b) }

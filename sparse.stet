@@ -24,6 +24,17 @@ pub type Vector<T: Key + Copy + Owned> {
 // Two vectors are equal if they have the same values and the same background.
 Vector is Equal
 
+// `==` compares what's stored, which is right because there's only one way to store a list with a
+// given background.
+pub proof fn equality_goes_by_values<T: Key + Copy + Owned>(a: Vector<T>, b: Vector<T>) {
+  claim (a == b) == (a.background == b.background and a.has_same_values(b))
+
+  if a.background == b.background and a.has_same_values(b) {
+    entries_match_below(a, b, a.entries.size)
+    entries_match_below(b, a, b.entries.size)
+  }
+}
+
 data Entry<T: Key + Copy + Owned> { position: Int, value: T }
 
 pub type Problem =
@@ -650,6 +661,11 @@ pub spec fn Vector.occurrences(self, value: T) -> Int {
   range_list(0, @size).count(position => @at(position) == value)
 }
 
+// Whether the two full lists are equal.
+pub spec fn Vector.has_same_values(self, other: Vector<T>) -> Bool {
+  @size == other.size and every position in 0..@size { @at(position) == other.at(position) }
+}
+
 // The position of the entry at an index. Past the last entry, it's the end of the vector.
 spec fn Vector.position_of(self, index: Int) -> Int {
   if 0 <= index < @entries.size { @entries[index].position } else { @size }
@@ -681,4 +697,20 @@ proof fn occurrences_below<T: Key + Copy + Owned>(vector: Vector<T>, value: T, e
   decreases end
 
   if end > 0 { occurrences_below(vector, value, end - 1) }
+}
+
+// Two vectors with the same values and background store the same entries, up to any index.
+proof fn entries_match_below<T: Key + Copy + Owned>(a: Vector<T>, b: Vector<T>, end: Int) {
+  require a.background == b.background and a.has_same_values(b) and 0 <= end <= a.entries.size
+  claim end <= b.entries.size and every i in 0..end { a.entries[i] == b.entries[i] }
+  decreases end
+
+  if end > 0 {
+    entries_match_below(a, b, end - 1)
+    prove a.at(a.position_of(end - 1)) == a.entries[end - 1].value
+    prove b.at(a.position_of(end - 1)) != b.background
+    prove end <= b.entries.size and b.position_of(end - 1) <= a.position_of(end - 1)
+    prove b.at(b.position_of(end - 1)) == b.entries[end - 1].value
+    prove a.at(b.position_of(end - 1)) != a.background
+  }
 }

@@ -74,6 +74,29 @@ test "a vector may be as long as the largest Int" {
   expect vector.get(last + 1) is none and vector.get(Int.min_value()) is none
 }
 
+test "== tells vectors apart by their size, their background or any one value" {
+  vector = Vector.from_list([1, 2, 1], 1)
+  expect vector == Vector.new(3, 1, [(2, 1), (1, 2)])
+  expect vector != Vector.from_list([1, 2, 1], 2)  // The same values, on another background.
+  expect vector != Vector.new(3, 0, [(1, 2)])      // The same entries, on another background.
+  expect vector != Vector.new(4, 1, [(1, 2)])
+  expect vector != Vector.new(3, 1, [(1, 3)])
+  expect vector != Vector.new(3, 1, [(0, 2)])
+  expect vector != Vector.new(3, 1, [(1, 2), (2, 2)])
+}
+
+test "== compares backgrounds that no position holds" {
+  expect Vector.new(0, 1) != Vector.new(0, 2)
+  expect Vector.from_list([5, 6], 1) != Vector.from_list([5, 6], 2)
+}
+
+test "== agrees with comparing the lists and the backgrounds" {
+  short_lists: List<List<Int>> = [[], [0], [1], [0, 0], [0, 1], [1, 0], [1, 1], [1, 2]]
+  left = (each(short_lists), each(0..=2))
+  right = (each(short_lists), each(0..=2))
+  expect (Vector.from_list(left.0, left.1) == Vector.from_list(right.0, right.1)) == (left == right)
+}
+
 test "problems say what was wrong" {
   expect "{Problem.negative_size(-2)}" == "a vector can't have a size of -2"
   expect "{Problem.out_of_range(5, 3)}" == "position 5 is outside a vector of size 3"
