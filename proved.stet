@@ -3,12 +3,23 @@
 // A function that takes a closure is proved for the closures that it's given. These ones look their
 // answers up in a table, and fail where it has none. A vector has finitely many values, so for any
 // function of Ints there's a table that does just the same on it.
+//
+// A failure names the inputs that had no answer, so that passing on the wrong one would show. The
+// claims here are stated in terms of the table, and share no helper with the code.
 import ./sparse { Vector }
 
-pub data NoAnswer {}
+pub data NoAnswer { input: Int }
+pub data NoAnswerForPair { inputs: (Int, Int) }
 
 pub fn map_by_table(vector: Vector<Int>, answers: Map<Int, Int>) -> Vector<Int> {
-  vector.map(value => answers.get(value) else fail NoAnswer {})
+  spec background = vector.background
+  claim if vector.size == 0 {
+    if answers.has(background) { succeeds } else { fails NoAnswer { input: background } }
+  } else {
+    succeeds == every p in 0..vector.size { answers.has(vector.at(p)) }
+  }
+
+  vector.map(input => answers.get(input) else fail NoAnswer { input })
 }
 
 pub fn combine_by_table(
@@ -16,7 +27,14 @@ pub fn combine_by_table(
   right: Vector<Int>,
   answers: Map<(Int, Int), Int>,
 ) -> Vector<Int> {
-  left.combine(right, (a, b) => answers.get((a, b)) else fail NoAnswer {})
+  spec backgrounds = (left.background, right.background)
+  claim if left.size == right.size == 0 {
+    if answers.has(backgrounds) { succeeds } else { fails NoAnswerForPair { inputs: backgrounds } }
+  } else if left.size == right.size {
+    succeeds == every p in 0..left.size { answers.has(pair_at(left, right, p)) }
+  }
+
+  left.combine(right, (a, b) => answer_for_pair(answers, a, b))
 }
 
 pub fn absorb_by_table(
@@ -25,7 +43,40 @@ pub fn absorb_by_table(
   absorbing: Int,
   answers: Map<(Int, Int), Int>,
 ) -> Vector<Int> {
-  left.combine_absorbing(right, absorbing, (a, b) => answers.get((a, b)) else fail NoAnswer {})
+  spec backgrounds = (left.background, right.background)
+  claim if left.size == right.size == 0 {
+    if is_settled(backgrounds, absorbing, answers) {
+      succeeds
+    } else {
+      fails NoAnswerForPair { inputs: backgrounds }
+    }
+  } else if left.size == right.size {
+    succeeds == every p in 0..left.size { is_settled(pair_at(left, right, p), absorbing, answers) }
+  }
+
+  claim if succeeds {
+    result.background
+      == if left.background == absorbing or right.background == absorbing {
+        absorbing
+      } else {
+        answers.get(backgrounds) else result.at(0)
+      }
+  }
+
+  left.combine_absorbing(right, absorbing, (a, b) => answer_for_pair(answers, a, b))
+}
+
+fn answer_for_pair(answers: Map<(Int, Int), Int>, a: Int, b: Int) -> Int {
+  answers.get((a, b)) else fail NoAnswerForPair { inputs: (a, b) }
+}
+
+spec fn pair_at(left: Vector<Int>, right: Vector<Int>, position: Int) -> (Int, Int) {
+  (left.at(position), right.at(position))
+}
+
+// Whether a pair has a result, either because it holds the absorbing value or from the table.
+spec fn is_settled(pair: (Int, Int), absorbing: Int, answers: Map<(Int, Int), Int>) -> Bool {
+  pair.0 == absorbing or pair.1 == absorbing or answers.has(pair)
 }
 
 // Any function for which a value really is absorbing.

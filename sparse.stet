@@ -297,6 +297,9 @@ pub fn Vector.map<T: Key + Copy + Owned, R: Key + Copy + Owned, E>(
     if succeeds { result.background == background }
   }
 
+  claim if succeeds and f(@background) fails { result.background == result.at(0) }
+  claim if fails reported { is_first_failure<R, E>(reported, @size, p => f(@at(p))) }
+
   background = f(@background) catch problem {
     if @size == 0 { fail problem }
     return tabulate(@size, position => f(@lookup(position)))
@@ -340,6 +343,16 @@ pub fn Vector.combine<T: Key + Copy + Owned, U: Key + Copy + Owned, R: Key + Cop
 
   claim if f(@background, other.background) returns background {
     if succeeds { result.background == background }
+  }
+
+  claim if succeeds and f(@background, other.background) fails { result.background == result.at(0) }
+
+  // The failure is the one that the full lists would have met first.
+  claim every p in 0..@size {
+    if @zipped_at(other, p, f) fails problem
+        and every before in 0..p { @zipped_at(other, before, f) succeeds } {
+      fails reported and identical(reported, problem)
+    }
   }
 
   if @size != other.size { fail Problem.different_sizes(@size, other.size) }
@@ -423,6 +436,16 @@ pub fn Vector.combine_absorbing<T: Key + Copy + Owned, E>(
     if succeeds { result.background == background }
   }
 
+  // The failure is the one that the full lists would have met first.
+  claim every p in 0..@size {
+    if @zipped_at<T, T, E>(other, p, (a, b) => absorb(a, b, absorbing, f)) fails problem
+        and every before in 0..p {
+          @zipped_at<T, T, E>(other, before, (a, b) => absorb(a, b, absorbing, f)) succeeds
+        } {
+      fails reported and identical(reported, problem)
+    }
+  }
+
   if @size != other.size { fail Problem.different_sizes(@size, other.size) }
 
   left_absorbs = @background == absorbing
@@ -448,6 +471,14 @@ fn Vector.combine_at_entries<T: Key + Copy + Owned, E>(
   f: fn(T, T) -> T fails E,
 ) -> Vector<T> fails E {
   claim succeeds == every p in 0..@size { @at(p) == @background or f(@at(p), other.at(p)) succeeds }
+  claim if fails reported {
+    is_first_failure<T, E>(reported, @size, p => if @at(p) == @background {
+      @background
+    } else {
+      f(@at(p), other.at(p))
+    })
+  }
+
   claim if succeeds { result.size == @size and result.background == @background }
   claim if succeeds {
     every p in 0..@size {
@@ -555,7 +586,8 @@ fn tabulate<R: Key + Copy + Owned, E>(size: Int, value_at: fn(Int) -> R fails E)
     fails E {
   proved require size > 0
   claim succeeds == every p in 0..size { value_at(p) succeeds }
-  claim if succeeds { result.size == size }
+  claim if fails reported { is_first_failure(reported, size, value_at) }
+  claim if succeeds { result.size == size and result.background == value_at(0) }
   claim if succeeds {
     every p in 0..size { result.at(p) == value_at(p) }
   }
@@ -664,6 +696,26 @@ pub spec fn Vector.occurrences(self, value: T) -> Int {
 // Whether the two full lists are equal.
 pub spec fn Vector.has_same_values(self, other: Vector<T>) -> Bool {
   @size == other.size and every position in 0..@size { @at(position) == other.at(position) }
+}
+
+// What combining two full lists gives at a position.
+spec fn Vector.zipped_at<T: Key + Copy + Owned, U: Key + Copy + Owned, R, E>(
+  self,
+  other: Vector<U>,
+  position: Int,
+  f: fn(T, U) -> R fails E,
+) -> R fails Problem | E {
+  if @size != other.size { fail Problem.different_sizes(@size, other.size) }
+  f(@at(position), other.at(position))
+}
+
+// Whether working through a full list in order would have stopped with this failure, if it stopped.
+spec fn is_first_failure<R, E>(reported: E, size: Int, value_at: fn(Int) -> R fails E) -> Bool {
+  every p in 0..size {
+    if value_at(p) fails problem and every before in 0..p { value_at(before) succeeds } {
+      identical(reported, problem)
+    }
+  }
 }
 
 // The position of the entry at an index. Past the last entry, it's the end of the vector.

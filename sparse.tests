@@ -178,7 +178,13 @@ test "map agrees with mapping the list, and fails as it does" (sample: Sample, f
     return
   }
 
-  background = f.apply(sample.background) catch _ { expected.first() else return }
+  background = f.apply(sample.background) catch rejected {
+    expected.first() else {
+      expect vector.map(value => f.apply(value)) fails Rejected { input: rejected.input }
+      return
+    }
+  }
+
   expect_holds(vector.map(value => f.apply(value)), expected, background)
 }
 
@@ -279,6 +285,30 @@ test "an absorbing value wins wherever it is, for any backgrounds" (samples: Sam
 
 fn Operator.apply_absorbing(self, a: Int, b: Int, absorbing: Int) -> Int {
   if [a, b].has(absorbing) { absorbing } else { @apply(a, b) }
+}
+
+fn add_unless_absorbing(a: Int, b: Int, absorbing: Int) -> Int {
+  // A failure could be caught and dropped, but a panic can't.
+  if a == absorbing or b == absorbing { panic("called with the absorbing value") }
+  a + b
+}
+
+test "the function is never called with the absorbing value" (samples: Samples) {
+  absorbing = each(0..=2)
+  sums = samples.left()
+    .combine_absorbing(samples.right(), absorbing, (a, b) => add_unless_absorbing(a, b, absorbing))
+  expect sums.to_list() == samples.digits.map(((a, b)) => if a == absorbing or b == absorbing {
+    absorbing
+  } else {
+    Int(a) + b
+  })
+}
+
+test "an empty vector passes on a failure for its backgrounds, unless one of them absorbs" {
+  twelves = Vector.new(0, 12)
+  zeros = Vector.new(0, 0)
+  expect twelves.combine_absorbing(zeros, 1, share_of) fails Rejected { input: 0 }
+  expect twelves.combine_absorbing(zeros, 12, share_of) == twelves
 }
 
 test "declaring a value that does absorb never changes the result" (samples: Samples) {
