@@ -4,6 +4,11 @@ import sparse { Vector }
 
 const products = 1_000_000_000
 
+data TooLarge { a: Int, b: Int }
+
+// A function that's given to a vector may fail, and then that call fails in the same way.
+fn times(a: Int, b: Int) -> Int { a.checked_mul(b) else fail TooLarge { a, b } }
+
 fn show(title: Str, vector: Vector<Int>) {
   Console.print("{title}: {vector.background} except {vector.pairs()}")
 }
@@ -18,10 +23,13 @@ fn main() {
   show("Sale prices", sale)
 
   // Nothing times any price is nothing, so only the two ordered products are visited.
-  show("Takings", sale.combine_absorbing(orders, 0, (price, count) => price * count))
-  show("With tax", sale.map(price => price * 120 / 100))
+  show("Takings", sale.combine_absorbing(orders, 0, times))
+  show("With tax", sale.map(price => times(price, 120) / 100))
 
   shelf = sale.slice(41, 43).concat(sale.gather([42, 99, 42]))
   Console.print("Shelf: {shelf.to_list()}")
   show("Shelf, rebased", shelf.rebase())
+
+  stock = Vector.from_list([0, 12, 0, 0, 3], 0)
+  show("Value of the shelf's stock", shelf.combine(stock, times))
 }

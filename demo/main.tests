@@ -10,5 +10,6 @@ test "the demo prices a billion products" {
     "With tax: 540 except [(42, 240), (99, 600)]",
     "Shelf: [450, 200, 200, 500, 200]",
     "Shelf, rebased: 200 except [(0, 450), (3, 500)]",
+    "Value of the shelf's stock: 0 except [(1, 2400), (4, 600)]",
   ]
 }

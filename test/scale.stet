@@ -1,17 +1,27 @@
 // Runs every operation on vectors with a million entries, most of them 10^18 long, and prints how
-// long each took. An operation that stepped through the positions would never finish.
+// long each took. An operation that stepped through the positions, or through the entries once for
+// each entry, would run into the limit on its time.
 import sparse { Vector }
+import tasks
 
 const stored = 1_000_000
 const size = 1_000_000_000_000_000_000
 const gap = size / stored
 
+// The slowest operation takes under half a second, so this leaves room for a slow or busy machine.
+const cpu_limit = 10s
+
 data WrongAnswer { operation: Text, expected: Int, actual: Int }
+data NoParts { total: Int }
+
+// This rejects a background of 0.
+fn share_of(total: Int, parts: Int) -> Int { total.checked_div(parts) else fail NoParts { total } }
 
 // Times an operation, and checks how many entries its result has.
-fn measure<E>(operation: Str, expected: Int, run: fn() -> Vector<Int> fails E) {
+fn measure<E: Copy>(operation: Str, expected: Int, run: fn() -> Vector<Int> fails E) {
   start = Clock.monotonic()
-  actual = run().stored_count()
+  limits = tasks.Limits { cpu: :total(cpu_limit) }
+  actual = tasks.isolated(limits: limits, () => run().stored_count())
   Console.print("{operation}: {(Clock.monotonic() - start).micros()} us")
   if actual != expected { fail WrongAnswer { operation, expected, actual } }
 }
@@ -38,6 +48,9 @@ fn main() {
   measure("combine", stored * 3 / 2, () => left.combine(right, (a, b) => a + b))
   measure("absorbing", stored / 2, () => left.combine_absorbing(right, 0, (a, b) => a * b))
   measure("absorbing, ten entries", 10, () => left.combine_absorbing(few, 0, (a, b) => a * b))
+  measure("absorbing, may fail", stored / 2 - 1, () => left.combine_absorbing(right, 0, share_of))
+  measure("map, background rejected", stored - 1, () => full.map(n => share_of(2 * stored, n)))
+  measure("combine, backgrounds rejected", 0, () => full.combine(full, share_of))
   measure("rebase, same background", stored, () => left.rebase())
   measure("rebase, all values differ", stored - 1, () => full.rebase())
 }
