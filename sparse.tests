@@ -7,6 +7,9 @@ type Sample { digits: List<Digit>, background: Digit }
 fn Sample.values(self) -> List<Int> { @digits.map(digit => Int(digit)) }
 fn Sample.vector(self) -> Vector<Int> { Vector<Int>.from_list(@values(), @background) }
 
+// The numbers from 1 to size, all of them stored.
+fn counting(size: Int) -> Vector<Int> { Vector.from_list(List.filled_by(size, i => i + 1), 0) }
+
 // Checks everything that a caller can read from a vector against a full list.
 fn expect_holds(vector: Vector<Int>, values: [Int], background: Int) {
   expect vector.size == values.size and vector.background == background
@@ -369,6 +372,11 @@ test rebased_background {
 test "rebasing a long vector doesn't step through it" {
   vector = Vector.new(Int.max_value(), 0, [(3, 1), (4, 1)])
   expect vector.rebase() == vector
+}
+
+test "among many values that tie, rebase takes the one that appears first" {
+  expect counting(5000).rebase().background == 1
+  expect counting(5000).map(n => n * 7919 % 5003).rebase().background == 7919 % 5003
 }
 
 test "a background of NaN isn't stored" {
