@@ -389,3 +389,46 @@ test "a negative zero keeps its sign beside a background of zero" {
   inverses = Vector.new(2, Real(0.0), [(1, Real(-0.0))]).map(x => Real(1.0 / x.value()))
   expect inverses.to_list() == [Real(F64.infinity()), Real(-F64.infinity())]
 }
+
+test "rebasing counts all NaNs as one value, and the two zeros as two" {
+  values = [0.0, F64.nan(), -0.0, -F64.nan(), 1.0].map(Real.new)
+  rebased = Vector.from_list(values, Real(1.0)).rebase()
+  expect rebased.background == Real(F64.nan()) and rebased.stored_count() == 3
+  expect rebased.to_list() == values
+}
+
+test "a stored none isn't mistaken for a position outside the vector" {
+  cells = Vector<Int?>.new(3, some(7), [(1, none)])
+  expect cells.get(1) is some(none) and cells.get(3) is none
+  expect cells.gather([1, 0, 1]).rebase() == Vector<Int?>.new(3, none, [(1, some(7))])
+}
+
+// A value that owns memory, which the code has to copy and compare in full.
+type Cell = empty | label(Text) | path(List<Int>)
+
+fn as_cell(digit: Int) -> Cell {
+  match digit {
+    0 => :empty
+    1 => :label("a label that's too long to be kept in place")
+    else => :path([digit, digit])
+  }
+}
+
+fn Sample.cells(self) -> Vector<Cell> {
+  Vector.from_list(@values().map(as_cell), as_cell(@background))
+}
+
+test "vectors of other values behave as vectors of Ints do" (left: Sample, right: Sample) {
+  numbers = left.vector().concat(right.vector())
+  cells = left.cells().concat(right.cells())
+  half = numbers.size / 2
+  backwards = List.filled_by(numbers.size, p => numbers.size - 1 - p)
+
+  expect cells == numbers.map(as_cell)
+  expect cells.to_list() == (left.values() + right.values()).map(as_cell)
+  expect cells == Vector.new(cells.size, cells.background, cells.pairs().reversed())
+  expect cells.rebase() == numbers.rebase().map(as_cell)
+  expect cells.slice(half, cells.size) == numbers.slice(half, numbers.size).map(as_cell)
+  expect cells.combine_absorbing(cells.gather(backwards), :empty, (_, b) => b)
+    == numbers.combine_absorbing(numbers.gather(backwards), 0, (_, b) => b).map(as_cell)
+}
