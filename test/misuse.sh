@@ -1,0 +1,34 @@
+#!/bin/sh
+# Checks that the compiler refuses the uses that would make a vector disagree with a full list.
+mkdir -p tmp/misuse
+trap 'rm -r tmp/misuse' EXIT
+status=0
+
+# Checks a program whose main has these lines, and expects its report to contain some text.
+expect_report() {
+  printf 'import sparse { Vector }\n\nfn main() {\n  %s\n}\n' "$2" > tmp/misuse/main.stet
+  report=$(stet check tmp/misuse/main.stet 2>&1)
+  case $report in
+    *"$1"*) ;;
+    *)
+      printf 'Expected "%s" for: %s\n%s\n' "$1" "$2" "$report"
+      status=1
+      ;;
+  esac
+}
+
+vector='v = Vector.new(3, 1)'
+expect_report 'check: passed' "$vector; _ = v.map(a => a + 9)"
+
+# One call stands for every background position, so a function can't have effects.
+expect_report effect-not-allowed "$vector; _ = v.map(a => a + Random.below(9))"
+expect_report effect-not-allowed "$vector; _ = v.combine(v, (a, b) => a + b + Random.below(9))"
+expect_report effect-not-allowed \
+  "$vector; _ = v.combine_absorbing(v, 0, (a, b) => a * b * Random.below(9))"
+expect_report capture-edited "$vector; var calls = 0; _ = v.map(a => { calls += 1; a + calls })"
+
+# A float's == would drop -0 beside a background of 0.
+expect_report unmet-trait '_ = Vector.new(3, 0.0)'
+expect_report unmet-trait "$vector; _ = v.map(a => F64(a))"
+
+exit $status
