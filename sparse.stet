@@ -121,13 +121,7 @@ pub fn Vector.from_list(values: [T], background: T) -> Vector<T> {
   claim every position, value in values { result.at(position) == value }
 
   var vector = Vector.uniform(values.size, background)
-  for position, value in values {
-    invariant vector.size == values.size and vector.background == background
-    invariant vector.ends_before(position)
-    invariant every p in 0..position { vector.at(p) == values[p] }
-
-    vector.put_last(position, value)
-  }
+  for position, value in values { vector.put_last(position, value) }
 
   vector
 }
@@ -310,8 +304,6 @@ pub fn Vector.map<T: Key + Copy + Owned, R: Key + Copy + Owned, E>(
 
   var mapped = Vector<R>.uniform(@size, background)
   for i, entry in @entries {
-    invariant mapped.size == @size and mapped.background == background
-    invariant mapped.ends_before(@position_of(i))
     invariant every p in 0..@position_of(i) { f(@at(p)) succeeds and mapped.at(p) == f(@at(p)) }
 
     prove @at(entry.position) == entry.value
@@ -370,7 +362,6 @@ pub fn Vector.combine<T: Key + Copy + Owned, U: Key + Copy + Owned, R: Key + Cop
   var i = 0, j = 0
   while i < lefts.size or j < rights.size {
     invariant 0 <= i <= lefts.size and 0 <= j <= rights.size
-    invariant combined.size == @size and combined.background == background
     invariant i == 0 or @position_of(i - 1) < other.position_of(j)
     invariant j == 0 or other.position_of(j - 1) < @position_of(i)
     invariant combined.ends_before(min(@position_of(i), other.position_of(j)))
@@ -491,10 +482,7 @@ fn Vector.combine_at_entries<T: Key + Copy + Owned, E>(
 
   var combined = Vector.uniform(@size, @background), j = 0
   for i, entry in @entries {
-    invariant combined.size == @size and combined.background == @background
     invariant combined.ends_before(@position_of(i))
-    invariant 0 <= j <= other.entries.size
-      and (j == 0 or other.position_of(j - 1) < @position_of(i))
     invariant every p in 0..@position_of(i) {
       if @at(p) == @background {
         combined.at(p) == @background
@@ -506,10 +494,8 @@ fn Vector.combine_at_entries<T: Key + Copy + Owned, E>(
     j = other.seek(j, entry.position)
     prove @at(entry.position) == entry.value
     if other.entries.get(j) is some(partner) and partner.position == entry.position {
-      prove other.at(entry.position) == partner.value
       combined.put_last(entry.position, f(entry.value, partner.value))
     } else {
-      prove other.at(entry.position) == other.background
       combined.put_last(entry.position, f(entry.value, other.background))
     }
   }
@@ -599,7 +585,6 @@ fn tabulate<R: Key + Copy + Owned, E>(size: Int, value_at: fn(Int) -> R fails E)
 
   var vector = Vector<R>.uniform(size, value_at(0))
   for position in 1..size {
-    invariant vector.size == size and vector.ends_before(position)
     invariant every p in 0..position { value_at(p) succeeds and vector.at(p) == value_at(p) }
 
     vector.put_last(position, value_at(position))
@@ -681,6 +666,8 @@ fn Vector.seek(self, start: Int, position: Int) -> Int {
   var low = start, step = 1
   while step <= @entries.size - low and @entries[low + step - 1].position < position {
     invariant low == 0 or @position_of(low - 1) < position
+
+    // Each pass doubles the distance covered, so the passes are its logarithm.
     invariant step == low - start + 1
     invariant cost.steps() <= step.bit_width()
     decreases @entries.size - low
@@ -773,9 +760,6 @@ proof fn entries_match_below<T: Key + Copy + Owned>(a: Vector<T>, b: Vector<T>, 
   if end > 0 {
     entries_match_below(a, b, end - 1)
     prove a.at(a.position_of(end - 1)) == a.entries[end - 1].value
-    prove b.at(a.position_of(end - 1)) != b.background
-    prove end <= b.entries.size and b.position_of(end - 1) <= a.position_of(end - 1)
     prove b.at(b.position_of(end - 1)) == b.entries[end - 1].value
-    prove a.at(b.position_of(end - 1)) != a.background
   }
 }
