@@ -9,6 +9,9 @@
 - **What if a value is declared absorbing and isn't?** Finding out would take the visits that the
   declaration saves. So it's taken at its word: the result holds that value wherever either side
   does, whatever the backgrounds are and whichever side is sparser.
+- **What if only the denser side's background absorbs?** The spec says that an absorbing value lets
+  it visit only the sparser side. But here the result can have an entry for each of the denser
+  side's, so that side is the one that's visited. Rule 4 is read in that way.
 - **What does "equals the background" mean for floats?** Their `==` would turn -0 into 0, and would
   store every NaN of a NaN background. So floats go in a `Real`, which compares their bits.
 

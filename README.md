@@ -58,7 +58,7 @@ keeps the current background on a tie, and otherwise takes the tied value that a
 change the type, and may fail, and you get the failure that the full list would have met first. They
 are called on the background even if no position holds it. A failure there is harmless, unless the
 vector is empty, but a panic isn't. So divide with `a.checked_div(b) else fail …` if a background
-might be 0.
+might be 0. After such a failure each value is looked up in turn, which multiplies the cost by log n.
 
 **An absorbing value** is one for which `f(absorbing, x)` and `f(x, absorbing)` are always
 `absorbing`. It's taken on trust: the result holds it wherever either side does, without calling `f`.
@@ -85,21 +85,43 @@ failures (proved.stet). The code is the same for other types.
 - No stored entry equals the background. `pairs` has exactly the positions that differ from it, in
   order, each once.
 - Every call gives the values that it would give on full lists, and refuses exactly the sizes,
-  positions and ranges that are listed above.
-- `map` and both ways to combine fail exactly when the function fails at some position, or on the
-  background of an empty vector. If it accepts the backgrounds, its answer is the new background.
+  positions and ranges that are listed above. The `Problem` names what was wrong, with the right
+  numbers.
+- `==` is true exactly when the sizes, the values and the backgrounds are the same.
+- Given sizes that match, `map` and both ways to combine fail exactly when the function fails at
+  some position, or on the background of an empty vector. You get the failure that the full list
+  would have met first. For `combine_absorbing`, a failure on the absorbing value doesn't count.
+- If the function accepts the backgrounds, its answer is the new background. If it doesn't, the
+  result's first value is. For `combine_absorbing`, a background that absorbs wins.
 - Declaring a value that really absorbs changes neither the result's values nor its background.
 - `concat` keeps the more common of the two backgrounds, or the first on a tie.
-- `rebase` changes no value and picks a most common one. It changes the background only for a value
-  that's strictly more common.
-- A `Real` gives back the float that it was given.
+- `rebase` changes no value, picks a most common one, and never stores more than before. It changes
+  the background only for a value that's strictly more common.
+- A `Real` gives back the float that it was given. Two are equal exactly when their floats have the
+  same bits, or are both NaN.
 - No index or sum in the package panics. Your function still can, and memory can still run out.
 
+**Costs** are proved for vectors of Int, and for a function that's one lookup in a table and never
+fails (costs.stet). They're limits on loop passes and bytes in Stet's model, and not on time. That
+model counts any binary search as 64 passes, and assumes that a hash lookup takes constant time.
+- Each call in the table but `Vector.new` keeps to its cost there, with a logarithm read as a
+  constant of at most 130. So only `to_list`'s limit depends on the size of the vector that it's
+  given, and `slice` doesn't pay for the entries outside its range.
+- If a side's background absorbs, `combine_absorbing` takes at most 130 passes for each of that
+  side's entries, however many the other side has. If both do, that holds for the sparser one.
+- Memory is at most 64 bytes, plus 64 for each item that the table's cost counts, in those calls
+  other than `concat` and `rebase`.
+
 ## What's only tested
-- Which failure is reported, the background that stands in for one that your function rejects, and
-  which of two new backgrounds wins a tie in `rebase`. These are compared with full lists.
-- Vectors of Text and of Reals, and `==`.
-- The costs, including that only the sparser side is visited. test/scale.stet runs each operation on
-  a million entries, mostly in vectors of size 10^18. Each took 3 to 20 ms on the author's machine,
-  except for building from shuffled pairs (55 ms), rebasing a million different values (85 ms) and
-  gathering at a million scattered positions (170 ms).
+- Which of two new backgrounds wins a tie in `rebase`, and which of several repeated positions is
+  reported. These are compared with full lists.
+- That `combine_absorbing` never calls your function with the absorbing value.
+- Vectors of Text, Reals, optionals and variants, and the wording of a `Problem`.
+- That the compiler refuses a function with effects, and a vector of plain floats (test/misuse.sh).
+- The other costs: `Vector.new`, a function that fails on the background, the memory of `concat` and
+  `rebase`, some calls on Text, and that `combine_absorbing` is linear when both sides store as
+  much. test/growth.sh counts the work and memory at two sizes, and compares them.
+- Real time. test/scale.stet runs each operation on a million entries, mostly in vectors of size
+  10^18, and fails if one takes 10 s. Each took 3 to 25 ms on the author's machine, except for
+  building from shuffled pairs (55 ms), rebasing a million different values (85 ms), combining when
+  the backgrounds are rejected (100 ms) and gathering at a million scattered positions (170 ms).
