@@ -101,26 +101,14 @@ failures (proved.stet). The code is the same for other types.
   same bits, or are both NaN.
 - No index or sum in the package panics. Your function still can, and memory can still run out.
 
-**Costs** are proved for vectors of Int, and for a function that's one lookup in a table and never
-fails (costs.stet). They're limits on loop passes and bytes in Stet's model, and not on time. That
-model counts any binary search as 64 passes, and assumes that a hash lookup takes constant time.
-- Each call in the table but `Vector.new` keeps to its cost there, with a logarithm read as a
-  constant of at most 130. So only `to_list`'s limit depends on the size of the vector that it's
-  given, and `slice` doesn't pay for the entries outside its range.
-- If a side's background absorbs, `combine_absorbing` takes at most 130 passes for each of that
-  side's entries, however many the other side has. If both do, that holds for the sparser one.
-- Memory is at most 64 bytes, plus 64 for each item that the table's cost counts, in those calls
-  other than `concat` and `rebase`.
-
 ## What's only tested
 - Which of two new backgrounds wins a tie in `rebase`, and which of several repeated positions is
   reported. These are compared with full lists.
 - That `combine_absorbing` never calls your function with the absorbing value.
 - Vectors of Text, Reals, optionals and variants, and the wording of a `Problem`.
 - That the compiler refuses a function with effects, and a vector of plain floats (test/misuse.sh).
-- The other costs: `Vector.new`, a function that fails on the background, the memory of `concat` and
-  `rebase`, some calls on Text, and that `combine_absorbing` is linear when both sides store as
-  much. test/growth.sh counts the work and memory at two sizes, and compares them.
+- The costs in the table, including that only the sparser side is visited. test/growth.sh counts
+  each call's work and memory at two sizes, and limits how much they grow.
 - Real time. test/scale.stet runs each operation on a million entries, mostly in vectors of size
   10^18, and fails if one takes 10 s. Each took 3 to 25 ms on the author's machine, except for
   building from shuffled pairs (55 ms), rebasing a million different values (85 ms), combining when

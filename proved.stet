@@ -6,9 +6,6 @@
 //
 // A failure names the inputs that had no answer, so that passing on the wrong one would show. The
 // claims here are stated in terms of the table, and share no helper with the code.
-part costs
-
-import cost
 import ./sparse { Vector }
 
 pub data NoAnswer { input: Int }

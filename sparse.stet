@@ -1,14 +1,11 @@
 // Long vectors that store only the positions whose values differ from a background value.
 //
 // Every operation gives the values that it would give on full lists. Positions count from 0.
-//
-// The limits on steps that some helpers claim are for costs.stet, and are about vectors of Int.
 
 pub module
 
 must only panic explicitly
 
-import cost
 import ./real
 
 pub type Real = real.Real
@@ -521,7 +518,6 @@ pub fn Vector.rebase(self) -> Vector<T> {
 fn Vector.most_common(self) -> T {
   claim every value: T { @occurrences(value) <= @occurrences(result) }
   claim result == @background or @occurrences(result) > @occurrences(@background)
-  claim cost.steps() <= 3 * @entries.size
 
   prove every value: T {
     @occurrences(value)
@@ -545,7 +541,7 @@ fn Vector.most_common(self) -> T {
       (counts.get(value) else 0) == @entries[..i].count(seen => seen.value == value)
     }
 
-    invariant not counts.has(@background) and counts.size <= i
+    invariant not counts.has(@background)
 
     counts.increment(entry.value)
   }
@@ -611,8 +607,6 @@ fn Vector.put_run(edit self, start: Int, end: Int, value: T) {
     @at(p) == if start <= p < end { value } else { (old self).at(p) }
   }
 
-  claim cost.steps() <= @entries.size - old @entries.size
-
   // A run of the background may be far too long to step through.
   if value == @background { return }
   for position in start..end { @put_last(position, value) }
@@ -626,7 +620,6 @@ fn Vector.put_vector(edit self, offset: Int, source: Vector<T>) {
   claim @ends_before(offset + source.size)
   claim every p in 0..offset { @at(p) == (old self).at(p) }
   claim every p in offset..offset + source.size { @at(p) == source.at(p - offset) }
-  claim cost.steps() <= source.entries.size + @entries.size - old @entries.size
 
   var done = 0
   for i, entry in source.entries {
@@ -660,16 +653,9 @@ fn Vector.seek(self, start: Int, position: Int) -> Int {
   claim 0 <= result <= @entries.size
   claim every i, entry in @entries { (i < result) == (entry.position < position) }
 
-  // The prover charges 64 steps for the binary search at the end.
-  claim cost.steps() <= 64 + (result - start + 1).bit_width()
-
   var low = start, step = 1
   while step <= @entries.size - low and @entries[low + step - 1].position < position {
     invariant low == 0 or @position_of(low - 1) < position
-
-    // Each pass doubles the distance covered, so the passes are its logarithm.
-    invariant step == low - start + 1
-    invariant cost.steps() <= step.bit_width()
     decreases @entries.size - low
 
     low += step

@@ -1,21 +1,29 @@
 #!/bin/sh
-# Checks how work and memory grow, for the costs that costs.stet doesn't prove. `stet eval --cost`
-# counts them exactly, so unlike a timing this gives the same answer on a busy machine.
+# Checks that each call's work and memory grow as README.md says. `stet eval --cost` counts them
+# exactly, so unlike a timing this gives the same answer on a busy machine.
 status=0
 
-# Runs a line with n set to a small and a large number, and limits the ratio of their costs. The
-# line has to end in true. It can use the helpers in sparse.tests.
+# Runs a setup and then a condition, with n set to a small and a large number. The condition has to
+# be true, and what it adds to the setup's cost may only grow by a limited factor. Both can use the
+# helpers in sparse.tests.
 check() {
-  small=$1 large=$2 limit=$3 line=$4
-  echo "$line"
-  report=$(stet eval sparse.stet --cost "n = each($small, $large); $line" 2>&1)
+  small=$1 large=$2 limit=$3 setup=$4 condition=$5
+  echo "$condition"
+  report=$(printf 'n = each(%s, %s); %s; n\n  %s\n' "$small" "$large" "$setup" "$condition" |
+    stet eval sparse.stet --cost 2>&1)
+
+  # The first two costs are the setup's, and the other two include the condition. Memory is a peak,
+  # which the setup may already have reached, so the large run may add that factor times the small
+  # run's whole peak.
   echo "$report" | awk -v limit="$limit" '
     / => true \(all 2 cases\)$/ { is_true = 1 }
     $1 == "cost" { runs++; work[runs] = $4; heap[runs] = $9 }
     END {
-      if (!is_true || runs != 2) exit 1
-      printf "  work x %.2f, memory x %.2f\n", work[2] / work[1], heap[2] / heap[1]
-      exit !(work[2] <= limit * work[1] && heap[2] <= limit * heap[1])
+      if (!is_true || runs != 4) exit 1
+      small = work[3] - work[1]
+      large = work[4] - work[2]
+      printf "  work %d and %d, bytes %d and %d\n", small, large, heap[3], heap[4]
+      exit !(large <= limit * small && heap[4] <= heap[2] + limit * heap[3])
     }' || {
     echo "Expected true, and at most $limit times the cost:"
     echo "$report"
@@ -23,28 +31,71 @@ check() {
   }
 }
 
-ignores_length() { check 1000 1000000000000000000 1.1 "$1"; }
+# The entries stay the same, in a vector of size n.
+ignores_length() {
+  check 1000 1000000000000000000 1.1 'v = Vector.new(n, 0, [(0, 2), (900, 3)])' "$1"
+}
 
-# The input grows 64 times, and its logarithm 1.6 times.
-is_linear() { check 1024 65536 70 "$1"; }
-is_n_log_n() { check 1024 65536 110 "$1"; }
+# v has n entries, and few has two. n grows 64 times, and its logarithm 1.6 times.
+grows_by() {
+  check 1024 65536 "$1" 'v = counting(n); few = Vector.new(n, 0, [(n / 3, 1), (n - 2, 1)])' "$2"
+}
+
+is_constant() { grows_by 1.1 "$1"; }
+is_logarithmic() { grows_by 2 "$1"; }
+is_linear() { grows_by 70 "$1"; }
+is_n_log_n() { grows_by 110 "$1"; }
 
 ignores_length 'Vector.new(n, 0, [(900, 1), (5, 2)]).stored_count() == 2'
-ignores_length 'long = Vector.new(n, 0, [(5, 2)]); long.concat(long).stored_count() == 2'
-ignores_length 'Vector.new(2, 1).concat(Vector.new(n, 0, [(5, 2)])).stored_count() == 3'
-ignores_length 'Vector.new(n, 0, [(5, 2)]).rebase().stored_count() == 1'
-ignores_length 'v = Vector.new(n, 0, [(0, 2)]); (v.map(x => share_of(6, x)).size catch _ { -1 }) == -1'
-ignores_length 'v = Vector.new(n, 0, [(0, 2)]); (v.combine(v, share_of).size catch _ { -1 }) == -1'
-ignores_length 'v = Vector<Text>.new(n, "a", [(5, "b")]); v.concat(v).rebase().slice(1, n).count("b") == 1'
+ignores_length 'v.get(n - 1) == 0 and v.count(0) == n - 2 and v.pairs().size == 2'
+ignores_length 'v.slice(1, n).stored_count() == 1'
+ignores_length 'v.gather([n - 1, 900]).stored_count() == 1'
+ignores_length 'v.concat(v).stored_count() == 4'
+ignores_length 'Vector.new(2, 1).concat(v).stored_count() == 4'
+ignores_length 'v.map(x => x + 1).stored_count() == 2'
+ignores_length 'v.combine(v, max) == v'
+ignores_length 'v.combine_absorbing(v, 0, min) == v and v.combine_absorbing(v, 9, max) == v'
+ignores_length 'v.rebase() == v'
+ignores_length '(v.map(x => share_of(6, x)).size catch _ { -1 }) == -1'
+ignores_length '(v.combine(v, share_of).size catch _ { -1 }) == -1'
+ignores_length 'texts = v.map(x => "{x}"); texts.concat(texts).rebase().slice(1, n).count("3") == 1'
+
+# Nor do short gaps between the entries cost anything.
+spaced='v = Vector.new(100 * n, 0, List.filled_by(100, i => (i * n, 1)))'
+check 2 500 1.1 "$spaced" 'v.concat(v).rebase().stored_count() == 200'
+
+is_constant 'v.stored_count() == n'
+is_logarithmic 'v.get(n / 2) == n / 2 + 1'
+is_logarithmic 'v.gather([n - 1, n / 2]).stored_count() == 2'
+is_logarithmic 'v.slice(n / 2, n / 2 + 2).stored_count() == 2'
+
+# Only the sparser side is visited, whichever side that is, and whether or not the other absorbs.
+is_logarithmic 'few.combine_absorbing(v, 0, min) == few'
+is_logarithmic 'v.combine_absorbing(few, 0, min) == few'
+with_ones='v = Vector.from_list(List.filled(n, 3), 1); few = Vector.new(n, 0, [(n - 2, 1)])'
+check 1024 65536 2 "$with_ones" 'few.combine_absorbing(v, 0, min) == few'
+check 1024 65536 2 "$with_ones" 'v.combine_absorbing(few, 0, min) == few'
+
+# With 128 entries on the sparser side, log(m / n) goes from 3 to 9.
+spread='v = counting(n); few = Vector.new(n, 0, List.filled_by(128, i => (i * (n / 128), 1)))'
+check 1024 65536 3 "$spread" 'few.combine_absorbing(v, 0, min) == few'
+check 1024 65536 3 "$spread" 'v.combine_absorbing(few, 0, min) == few'
 
 # Two sides that store as much as each other cost no more than a merge.
-is_linear 'v = counting(n); v.combine_absorbing(v, 0, min).stored_count() == n'
-is_linear 'counting(n).rebase().stored_count() == n - 1'
-is_linear 'counting(n).concat(Vector.new(2 * n, 7)).background == 7'
-is_linear 'counting(n).map(x => x.zero_pad(5)).rebase().stored_count() == n - 1'
+is_linear 'v.combine_absorbing(v, 0, min).stored_count() == n'
+is_linear 'v.combine_absorbing(few, -1, max).stored_count() == n'
+is_linear 'Vector.from_list(v.to_list(), 1).stored_count() == n - 1'
+is_linear 'v.count(1) == 1 and v.pairs().size == n'
+is_linear 'v.slice(1, n).stored_count() == n - 1'
+is_linear 'v.concat(Vector.new(2 * n, 7)).background == 7'
+is_linear 'v.map(x => x + 1).stored_count() == n'
+is_linear 'v.combine(v, max).stored_count() == n'
+is_linear 'v.rebase().stored_count() == n - 1'
+is_linear 'v.map(x => x.zero_pad(5)).rebase().stored_count() == n - 1'
 
 is_n_log_n 'Vector.new(n, 0, List.filled_by(n, i => (i * 7919 % n, 1))).stored_count() == n'
-is_n_log_n 'counting(n).map(x => share_of(n, x)).background == n'
-is_n_log_n 'v = counting(n); v.combine(v, share_of).background == 1'
+is_n_log_n 'v.gather(List.filled_by(n, i => i * 7919 % n)).stored_count() == n'
+is_n_log_n 'v.map(x => share_of(n, x)).background == n'
+is_n_log_n 'v.combine(v, share_of).background == 1'
 
 exit $status
