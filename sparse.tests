@@ -432,3 +432,15 @@ test "vectors of other values behave as vectors of Ints do" (left: Sample, right
   expect cells.combine_absorbing(cells.gather(backwards), :empty, (_, b) => b)
     == numbers.combine_absorbing(numbers.gather(backwards), 0, (_, b) => b).map(as_cell)
 }
+
+// Reading the background once for each entry would take far more than a test's time.
+test "a large background doesn't slow down small entries" {
+  stored = 20_000
+  page = "x".repeat(5_000_000)
+  evens = Vector.new(2 * stored, page, List.filled_by(stored, i => (2 * i, "{i}")))
+  odds = Vector.new(2 * stored, page, List.filled_by(stored, i => (2 * i + 1, "{i}")))
+  expect evens.concat(odds).stored_count() == 2 * stored
+  expect evens.rebase().stored_count() == stored
+  expect evens.gather(List.filled(stored, 1)).stored_count() == 0
+  expect evens.combine_absorbing(odds, page, (a, _) => a).stored_count() == 0
+}
