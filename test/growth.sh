@@ -98,4 +98,30 @@ is_n_log_n 'v.gather(List.filled_by(n, i => i * 7919 % n)).stored_count() == n'
 is_n_log_n 'v.map(x => share_of(n, x)).background == n'
 is_n_log_n 'v.combine(v, share_of).background == 1'
 
+# The background is stored once, so no call may pay for it again at each entry or position. Here it
+# grows 16 times along with the entries, and such a call's cost would grow 256 times.
+pays_for_background_once() {
+  setup='big = List.filled(n, 0)'
+  setup="$setup; evens = Vector.new(2 * n, big, List.filled_by(n, i => (2 * i, [i].list())))"
+  setup="$setup; odds = Vector.new(2 * n, big, List.filled_by(n, i => (2 * i + 1, [i].list())))"
+  setup="$setup; small = Vector.new(2 * n, [-1].list(), odds.pairs())"
+  check 500 8000 24 "$setup" "$1"
+}
+
+pays_for_background_once 'Vector.new(2 * n, big, evens.pairs()) == evens'
+pays_for_background_once 'Vector.from_list(small.to_list(), big).rebase() == small'
+pays_for_background_once 'evens.count(big) == n and small.count(big) == 0'
+pays_for_background_once 'evens.slice(1, 2 * n).stored_count() == n - 1'
+pays_for_background_once 'evens.gather(List.filled_by(2 * n, p => p)) == evens'
+pays_for_background_once 'evens.concat(odds).stored_count() == 2 * n'
+pays_for_background_once 'Vector.from_list(small.to_list(), big).concat(small).size == 4 * n'
+pays_for_background_once 'evens.rebase() == evens'
+pays_for_background_once 'evens.map(x => x.size).stored_count() == n'
+pays_for_background_once 'evens.combine(odds, (a, b) => a.size - b.size).stored_count() == 2 * n'
+pays_for_background_once 'evens.combine(odds, (a, b) => share_of(n, a.size - b.size)).size == 2 * n'
+pays_for_background_once 'evens.combine_absorbing(odds, big, (a, _) => a).stored_count() == 0'
+pays_for_background_once 'evens.combine_absorbing(small, big, (a, _) => a) == evens'
+pays_for_background_once 'small.combine_absorbing(evens, big, (_, b) => b) == evens'
+pays_for_background_once 'evens.combine_absorbing(small, small.background, (_, b) => b) == small'
+
 exit $status
