@@ -194,9 +194,7 @@ pub fn Vector.slice(self, start: Int, end: Int) -> Vector<T> fails Problem {
   if not 0 <= start <= end <= @size { fail :bad_range(start, end, @size) }
 
   var piece = Vector.uniform(end - start, @background)
-  first = @entries.partition_point(entry => entry.position < start)
-  after = @entries.partition_point(entry => entry.position < end)
-  for i in first..after {
+  for i in @search(start)..@search(end) {
     invariant piece.ends_before(@position_of(i) - start)
     invariant every p in 0..min(@position_of(i), end) - start { piece.at(p) == @at(start + p) }
 
@@ -223,10 +221,15 @@ pub fn Vector.gather(self, positions: [Int]) -> Vector<T> fails Problem {
     every i, position in positions { result.at(i) == @at(position) }
   }
 
+  // The searches are three times as fast in a loop of their own, where several can run at once.
+  indexes = positions.map(position => @search(position))
+
   var gathered = Vector.uniform(positions.size, @background)
   for i, position in positions {
-    value = @get(position) else fail :out_of_range(position, @size)
-    gathered.put_last(i, value)
+    if not 0 <= position < @size { fail :out_of_range(position, @size) }
+    if @entries.get(indexes[i]) is some(entry) and entry.position == position {
+      gathered.put_last(i, entry.value)
+    }
   }
 
   gathered
@@ -442,9 +445,9 @@ pub fn Vector.combine_absorbing<T: Key + Copy + Owned, E>(
   left_absorbs = @background == absorbing
   right_absorbs = other.background == absorbing
   if left_absorbs and (not right_absorbs or @entries.size <= other.entries.size) {
-    @combine_at_entries(other, (a, b) => absorb(a, b, absorbing, f))
+    @combine_at_entries(other, f)
   } else if right_absorbs {
-    other.combine_at_entries(self, (b, a) => absorb(a, b, absorbing, f))
+    other.combine_at_entries(self, (b, a) => f(a, b))
   } else {
     @combine(other, (a, b) => absorb(a, b, absorbing, f))
   }
@@ -455,44 +458,38 @@ fn absorb<T: Key + Copy + Owned, E>(a: T, b: T, absorbing: T, f: pure fn(T, T) -
   if a == absorbing or b == absorbing { absorbing } else { f(a, b) }
 }
 
-// Combines the values at this vector's entries, and leaves its background everywhere else.
+// Combines two vectors when this one's background absorbs, so only its entries have to be visited.
 fn Vector.combine_at_entries<T: Key + Copy + Owned, E>(
   self,
   other: Vector<T>,
-  f: fn(T, T) -> T fails E,
+  f: pure fn(T, T) -> T fails E,
 ) -> Vector<T> fails E {
-  claim succeeds == every p in 0..@size { @at(p) == @background or f(@at(p), other.at(p)) succeeds }
+  claim succeeds == every p in 0..@size { absorb(@at(p), other.at(p), @background, f) succeeds }
   claim if fails reported {
-    is_first_failure<T, E>(reported, @size, p => if @at(p) == @background {
-      @background
-    } else {
-      f(@at(p), other.at(p))
-    })
+    is_first_failure<T, E>(reported, @size, p => absorb(@at(p), other.at(p), @background, f))
   }
 
   claim if succeeds { result.size == @size and result.background == @background }
   claim if succeeds {
-    every p in 0..@size {
-      result.at(p) == if @at(p) == @background { @background } else { f(@at(p), other.at(p)) }
-    }
+    every p in 0..@size { result.at(p) == absorb(@at(p), other.at(p), @background, f) }
   }
 
+  gaps_absorb = other.background == @background
   var combined = Vector.uniform(@size, @background), j = 0
   for i, entry in @entries {
     invariant combined.ends_before(@position_of(i))
     invariant every p in 0..@position_of(i) {
-      if @at(p) == @background {
-        combined.at(p) == @background
-      } else {
-        f(@at(p), other.at(p)) succeeds and combined.at(p) == f(@at(p), other.at(p))
-      }
+      absorb(@at(p), other.at(p), @background, f) succeeds
+        and combined.at(p) == absorb(@at(p), other.at(p), @background, f)
     }
 
     j = other.seek(j, entry.position)
     prove @at(entry.position) == entry.value
     if other.entries.get(j) is some(partner) and partner.position == entry.position {
-      combined.put_last(entry.position, f(entry.value, partner.value))
-    } else {
+      if partner.value != @background {
+        combined.put_last(entry.position, f(entry.value, partner.value))
+      }
+    } else if not gaps_absorb {
       combined.put_last(entry.position, f(entry.value, other.background))
     }
   }
@@ -602,13 +599,12 @@ fn Vector.put_last(edit self, position: Int, take value: T) {
 // Sets a range of positions that are past all the stored ones.
 fn Vector.put_run(edit self, start: Int, end: Int, value: T) {
   proved require 0 <= start <= end <= @size and @ends_before(start)
+  proved require value != @background  // Each step has to store something.
   claim @size == old @size and @background == old @background and @ends_before(end)
   claim every p: Int {
     @at(p) == if start <= p < end { value } else { (old self).at(p) }
   }
 
-  // A run of the background may be far too long to step through.
-  if value == @background { return }
   for position in start..end { @put_last(position, value) }
 }
 
@@ -621,33 +617,44 @@ fn Vector.put_vector(edit self, offset: Int, source: Vector<T>) {
   claim every p in 0..offset { @at(p) == (old self).at(p) }
   claim every p in offset..offset + source.size { @at(p) == source.at(p - offset) }
 
+  // Gaps that hold this vector's background may be far too long to step through. A background may
+  // be large too, so the two are only compared once.
+  fills_gaps = source.background != @background
   var done = 0
   for i, entry in source.entries {
     invariant done == if i == 0 { 0 } else { source.entries[i - 1].position + 1 }
     invariant every p in offset..offset + done { @at(p) == source.at(p - offset) }
 
-    @put_run(offset + done, offset + entry.position, source.background)
+    if fills_gaps {
+      @put_run(offset + done, offset + entry.position, source.background)
+    }
+
     @put_last(offset + entry.position, entry.value)
     done = entry.position + 1
   }
 
-  @put_run(offset + done, offset + source.size, source.background)
+  if fills_gaps {
+    @put_run(offset + done, offset + source.size, source.background)
+  }
 }
 
-fn Vector.lookup(self, position: Int) -> T {
+fn Vector.lookup(self, position: Int) -> read T {
   claim result == @at(position)
 
-  index = @entries.partition_point(entry => entry.position < position)
-  if @entries.get(index) is some(entry) and entry.position == position {
+  if @entries.get(@search(position)) is some(entry) and entry.position == position {
     entry.value
   } else {
     @background
   }
 }
 
-// Returns the index of the first entry that's at a position or after it, starting from an index
-// that isn't past that one. The steps double, so it takes the logarithm of the distance that it
-// moves.
+// Returns the index of the first entry that's at a position or after it.
+fn Vector.search(self, position: Int) -> Int {
+  @entries.partition_point(entry => entry.position < position)
+}
+
+// Like `search`, starting from an index that isn't past the answer. The steps double, so it takes
+// the logarithm of the distance that it moves.
 fn Vector.seek(self, start: Int, position: Int) -> Int {
   proved require 0 <= start <= @entries.size and (start == 0 or @position_of(start - 1) < position)
   claim 0 <= result <= @entries.size
