@@ -86,11 +86,12 @@ failures (proved.stet). The code is the same for other types.
   order, each once.
 - Every call gives the values that it would give on full lists, and refuses exactly the sizes,
   positions and ranges that are listed above. The `Problem` names what was wrong, with the right
-  numbers.
+  numbers. Of several repeated positions, it names the lowest.
 - `==` is true exactly when the sizes, the values and the backgrounds are the same.
 - Given sizes that match, `map` and both ways to combine fail exactly when the function fails at
   some position, or on the background of an empty vector. You get the failure that the full list
-  would have met first. For `combine_absorbing`, a failure on the absorbing value doesn't count.
+  would have met first. `combine_absorbing` never calls your function with the absorbing value, so a
+  failure there doesn't count.
 - If the function accepts the backgrounds, its answer is the new background. If it doesn't, the
   result's first value is. For `combine_absorbing`, a background that absorbs wins.
 - Declaring a value that really absorbs changes neither the result's values nor its background.
@@ -102,9 +103,7 @@ failures (proved.stet). The code is the same for other types.
 - No index or sum in the package panics. Your function still can, and memory can still run out.
 
 ## What's only tested
-- Which of two new backgrounds wins a tie in `rebase`, and which of several repeated positions is
-  reported. These are compared with full lists.
-- That `combine_absorbing` never calls your function with the absorbing value.
+- Which of two new backgrounds wins a tie in `rebase`. This is compared with full lists.
 - Vectors of Text, Reals, optionals and variants, and the wording of a `Problem`.
 - That the compiler refuses a function with effects, and a vector of plain floats (test/misuse.sh).
 - The costs in the table, including that only the sparser side is visited. test/growth.sh counts

@@ -63,6 +63,9 @@ pub fn absorb_by_table(
       }
   }
 
+  // The function is never called with the absorbing value, so it's free to panic on it.
+  claim before answer_for_pair(_, a, b) { a != absorbing and b != absorbing }
+
   left.combine_absorbing(right, absorbing, (a, b) => answer_for_pair(answers, a, b))
 }
 

@@ -78,6 +78,15 @@ pub fn Vector.new(size: Int, background: T, exceptions: [(Int, T)] = []) -> Vect
     fails :repeated_position(position) and exceptions.count(pair => pair.0 == position) > 1
   }
 
+  // No lower position is repeated.
+  claim if fails :repeated_position(position) {
+    every i in 0..exceptions.size {
+      every j in 0..i {
+        exceptions[j].0 != exceptions[i].0 or position <= exceptions[i].0
+      }
+    }
+  }
+
   claim if succeeds { result.size == size and result.background == background }
   claim if succeeds {
     every pair in exceptions { result.at(pair.0) == pair.1 }
