@@ -8,7 +8,8 @@
   empty vector has no first value, so there the failure is passed on. A panic can't be caught.
 - **What if a value is declared absorbing and isn't?** Finding out would take the visits that the
   declaration saves. So it's taken at its word: the result holds that value wherever either side
-  does, whatever the backgrounds are and whichever side is sparser.
+  does, whatever the backgrounds are and whichever side is sparser. This affects the spec's own
+  example if the values are floats: a declared zero times NaN gives 0, where full lists give NaN.
 - **What if only the denser side's background absorbs?** The spec says that an absorbing value lets
   it visit only the sparser side. But here the result can have an entry for each of the denser
   side's, so that side is the one that's visited. Rule 4 is read in that way.

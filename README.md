@@ -67,7 +67,9 @@ If it's neither's, nothing can be skipped, and the cost is that of `combine`.
 
 **Values** can be of any type that could be a Map's key, such as integers, Decimals, Text, and your
 own variants and records. Floats go in a `Real`, because their `==` would lose the sign of -0 and
-never match a background of NaN.
+never match a background of NaN. A float's zero doesn't quite absorb under multiplication: times NaN
+or infinity it gives NaN, and times a negative number it gives -0. If you declare it absorbing you
+get 0 for those, so use `combine` where they matter. That stores each -0, though it prints as 0.
 
 ```stet
 import local/sparse { Real, Vector }

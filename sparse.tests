@@ -390,6 +390,15 @@ test "a negative zero keeps its sign beside a background of zero" {
   expect inverses.to_list() == [Real(F64.infinity()), Real(-F64.infinity())]
 }
 
+fn product(a: Real, b: Real) -> Real { Real(a.value() * b.value()) }
+
+test "a float zero that's declared absorbing replaces what multiplying would give" {
+  zeros = Vector.new(3, Real(0.0))
+  factors = Vector.from_list([F64.nan(), F64.infinity(), -2.0].map(Real.new), Real(1.0))
+  expect zeros.combine(factors, product).to_list() == [F64.nan(), F64.nan(), -0.0].map(Real.new)
+  expect zeros.combine_absorbing(factors, Real(0.0), product) == zeros
+}
+
 test "rebasing counts all NaNs as one value, and the two zeros as two" {
   values = [0.0, F64.nan(), -0.0, -F64.nan(), 1.0].map(Real.new)
   rebased = Vector.from_list(values, Real(1.0)).rebase()
