@@ -5,7 +5,13 @@
   that backgrounds are combined and that results agree with full lists, which would never pass that
   value. The function is always tried on the background. If it fails there and no position holds the
   background, the operation still succeeds, and the result's first value becomes its background. An
-  empty vector has no first value, so there the failure is passed on. A panic can't be caught.
+  empty vector has no first value, so there the failure is passed on. A panic can't be caught, so
+  mapping `12 / n` over [2, 3] with a background of 0 crashes, though the full list wouldn't. The
+  alternative is never to try a background that no position holds, which gives up rule 3 for such
+  vectors, and leaves an empty result with no background at all.
+- **Should a result that's too large for memory be refused?** `concat` of two huge vectors with
+  different backgrounds, and `to_list` of one, stop the program as full lists would. The alternative
+  is a `Problem`, which needs a limit that the spec doesn't give.
 - **What if a value is declared absorbing and isn't?** Finding out would take the visits that the
   declaration saves. So it's taken at its word: the result holds that value wherever either side
   does, whatever the backgrounds are and whichever side is sparser. This affects the spec's own

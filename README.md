@@ -42,8 +42,12 @@ the costs, n and m are the numbers of stored entries, and k is the size of a lis
 | `concat(other)` | This vector and then the other | n + m, plus the result |
 | `map(f)` | `f` of each value, and of the background | n |
 | `combine(other, f)` | `f` of the two values at each position, and of the two backgrounds | n + m |
-| `combine_absorbing(other, absorbing, f)` | The same, for an `f` that has an absorbing value | n log(m / n), if n is the side that's visited |
+| `combine_absorbing(other, absorbing, f)` | The same, for an `f` that has an absorbing value | n + n log(1 + m / n), if n is the side that's visited |
 | `rebase()` | The same values, with the most common one as the background | n |
+
+Large values add the cost of comparing and copying them, but a large background isn't paid for again
+at each entry. The exception is an absorbing value that's neither side's background, which is
+compared with both values before each call of `f`.
 
 A call fails with a `Problem` for a negative size, a position or range outside the vector, a
 position that's given twice, two sizes that differ, or a joined size that doesn't fit in an Int.
@@ -109,8 +113,9 @@ failures (proved.stet). The code is the same for other types.
 - Vectors of Text, Reals, optionals and variants, and the wording of a `Problem`.
 - That the compiler refuses a function with effects, and a vector of plain floats (test/misuse.sh).
 - The costs in the table, including that only the sparser side is visited. test/growth.sh counts
-  each call's work and memory at two sizes, and limits how much they grow.
+  each call's work and memory at two sizes, with small and large backgrounds, and limits how much
+  they grow.
 - Real time. test/scale.stet runs each operation on a million entries, mostly in vectors of size
   10^18, and fails if one takes 10 s. Each took 3 to 25 ms on the author's machine, except for
   building from shuffled pairs (55 ms), rebasing a million different values (85 ms), combining when
-  the backgrounds are rejected (100 ms) and gathering at a million scattered positions (170 ms).
+  the backgrounds are rejected (100 ms) and gathering at a million scattered positions (110 ms).
