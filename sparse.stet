@@ -204,7 +204,6 @@ pub fn Vector.slice(self, start: Int, end: Int) -> Vector<T> fails Problem {
 
   var piece = Vector.uniform(end - start, @background)
   for i in @search(start)..@search(end) {
-    invariant piece.ends_before(@position_of(i) - start)
     invariant every p in 0..min(@position_of(i), end) - start { piece.at(p) == @at(start + p) }
 
     piece.put_last(@entries[i].position - start, @entries[i].value)
@@ -631,6 +630,7 @@ fn Vector.put_vector(edit self, offset: Int, source: Vector<T>) {
   fills_gaps = source.background != @background
   var done = 0
   for i, entry in source.entries {
+    // Everything up to and including the previous entry has been copied.
     invariant done == if i == 0 { 0 } else { source.entries[i - 1].position + 1 }
     invariant every p in offset..offset + done { @at(p) == source.at(p - offset) }
 
