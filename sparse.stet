@@ -634,6 +634,10 @@ fn Vector.put_vector(edit self, offset: Int, source: Vector<T>) {
     invariant done == if i == 0 { 0 } else { source.entries[i - 1].position + 1 }
     invariant every p in offset..offset + done { @at(p) == source.at(p - offset) }
 
+    // The prover can find these too, but that adds half a minute to an importer's release.
+    invariant @size == old @size and @background == old @background and @ends_before(offset + done)
+    invariant every p in 0..offset { @at(p) == (old self).at(p) }
+
     if fills_gaps {
       @put_run(offset + done, offset + entry.position, source.background)
     }
