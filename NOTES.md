@@ -1,38 +1,45 @@
 # Notes
 
 ## Open questions about the spec
-- **What if the user's function rejects a background that no position holds?** The spec says both
-  that backgrounds are combined and that results agree with full lists, which would never pass that
-  value. The function is always tried on the background. If it fails there and no position holds the
-  background, the operation still succeeds, and the result's first value becomes its background. An
-  empty vector has no first value, so there the failure is passed on. A panic can't be caught, so
-  mapping `12 / n` over [2, 3] with a background of 0 crashes, though the full list wouldn't. The
-  alternative is never to try a background that no position holds, which gives up rule 3 for such
-  vectors, and leaves an empty result with no background at all.
-- **Should a result that's too large for memory be refused?** `concat` of two huge vectors with
-  different backgrounds, and `to_list` of one, stop the program as full lists would. The alternative
-  is a `Problem`, which needs a limit that the spec doesn't give.
-- **What if a value is declared absorbing and isn't?** Finding out would take the visits that the
-  declaration saves. So it's taken at its word: the result holds that value wherever either side
-  does, whatever the backgrounds are and whichever side is sparser. This affects the spec's own
-  example if the values are floats: a declared zero times NaN gives 0, where full lists give NaN.
-- **What if only the denser side's background absorbs?** The spec says that an absorbing value lets
-  it visit only the sparser side. But here the result can have an entry for each of the denser
-  side's, so that side is the one that's visited. Rule 4 is read in that way.
-- **What does "equals the background" mean for floats?** Their `==` would turn -0 into 0, and would
-  store every NaN of a NaN background. So floats go in a `Real`, which compares their bits.
+None.
 
 ## Rules that must always hold
-1. Every operation gives me exactly the values that it would give on full lists.
+1. Every operation, and any series of writes, gives me exactly the values that it would give on full
+   lists.
 2. No stored entry equals the background, and my pairs come back in order, each position once.
 3. Mapping or combining gives me my function of the backgrounds as the new background.
-4. With an absorbing background, I only pay for the sparser side, and get the same answer.
+4. If both backgrounds absorb, I only pay for the sparser side. If only one does, I pay for that
+   side, even if it's the denser one. Either way I get the same answer.
 5. Rebasing changes no value, picks the most common one, and keeps my background on a tie.
-6. A position, range or size that doesn't fit is refused, and never clamped or ignored.
+6. A position, range, paste or size that doesn't fit is refused, and never clamped or ignored.
 7. Work and memory depend on what the inputs and the result store, and not on their length.
+8. A write that's refused, or whose function fails, changes nothing at all.
+9. A vector that I've written to equals one built directly with the same values and background, and
+   every operation answers alike for the two.
+10. No write changes the size, the background or a copy that I kept beforehand.
+11. Accumulating only calls my function with what a loop over my list would pass it, stopping at the
+    first failure. It isn't called at all if a position is out of range.
 
 ## Other rules
-- A position that's given twice is refused even if both values agree, since the caller may have
-  meant them to be added.
-- If several things are wrong, a negative size is reported before any exception, then the first
-  position in the caller's list that's out of range, and then the lowest one that's repeated.
+- A position that's given twice when a vector is built is refused even if both values agree, since
+  the caller may have meant them to be added. Scattering and accumulating accept repeats.
+- If several things are wrong when a vector is built, a negative size is reported before any
+  exception, then the first position in the caller's list that's out of range, and then the lowest
+  one that's repeated.
+- A refused paste names its start and its length, and not its end, which may not fit in an Int.
+- A long run of sets is made on a draft, which is a value of its own. The vector that it began from
+  doesn't see them, and finishing gives a vector that does.
+
+The owner has decided these five:
+- **Mapping and combining always try the function on the backgrounds,** even if no position holds
+  them. If it fails there and no position does, the operation still succeeds, and the result's first
+  value becomes its background. An empty vector has no first value, so there the failure is passed
+  on. A panic can't be caught, so mapping `12 / n` over [2, 3] with a background of 0 crashes.
+- **There's no limit on a result's size.** A `concat`, `to_list`, fill or paste whose result is too
+  large for memory stops the program, as full lists would.
+- **An absorbing value is taken on trust.** The result holds it wherever either side does, whatever
+  the backgrounds are. So with floats a declared zero times NaN gives 0, where full lists give NaN.
+- **If only the denser side's background absorbs, that side is visited,** since the result can have
+  an entry for each of its entries.
+- **Floats go in a `Real`, which compares their bits.** So -0 and 0 differ, and all NaNs are one
+  value.
