@@ -8,6 +8,8 @@ must only panic explicitly
 
 import ./real
 
+part writes
+
 pub type Real = real.Real
 
 // Values have to be keys, because their `==` is exact: a value that equals the background can be
@@ -594,7 +596,7 @@ fn tabulate<R: Key + Copy + Owned, E>(size: Int, value_at: fn(Int) -> R fails E)
   vector
 }
 
-// Sets a position that's past all the stored ones. Every entry is stored by this function.
+// Sets a position that's past all the stored ones.
 fn Vector.put_last(edit self, position: Int, take value: T) {
   proved require 0 <= position < @size and @ends_before(position)
   claim @size == old @size and @background == old @background and @ends_before(position + 1)
