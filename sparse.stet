@@ -46,6 +46,7 @@ pub type Problem =
   | bad_range(start: Int, end: Int, size: Int)
   | too_long
   | different_sizes(left: Int, right: Int)
+  | bad_paste(start: Int, length: Int, size: Int)  // Its end may not fit in an Int.
 
 Problem is Shown {
   fn text(self) -> Text {
@@ -56,6 +57,8 @@ Problem is Shown {
       :bad_range(start, end, size) => "{start}..{end} isn't a range in a vector of size {size}"
       :too_long => "the joined vector's size doesn't fit in an Int"
       :different_sizes(left, right) => "vectors of sizes {left} and {right} can't be combined"
+      :bad_paste(start, length, size) =>
+        "a vector of size {length} doesn't fit at position {start} in one of size {size}"
     }
   }
 }

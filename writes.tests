@@ -21,3 +21,65 @@ test "set refuses a position outside the vector" {
   expect vector.set(position, each(5, 7)) fails :out_of_range(position, 6)
   expect vector == mostly_fives()
 }
+
+test "fill keeps the background, even if its value becomes the most common" {
+  var vector = mostly_fives()
+  vector.fill(0, 5, 2)
+  expect_holds(vector, [2, 2, 2, 2, 2, 5], 5)
+  expect vector.stored_count() == 5
+  expect vector.rebase() == Vector.new(6, 2, [(5, 5)])
+}
+
+test "fill refuses a range that doesn't fit" {
+  var vector = mostly_fives()
+  (start, end) = each((4, 3), (0, 7), (7, 7), (-1, -1), (-1, 2), (Int.min_value(), Int.max_value()))
+  expect vector.fill(start, end, each(2, 5)) fails :bad_range(start, end, 6)
+  expect vector == mostly_fives()
+}
+
+test "paste writes the other vector's background too" {
+  var vector = mostly_fives()
+  vector.paste(3, Vector.new(3, 0, [(1, 5)]))
+  expect_holds(vector, [5, 9, 5, 0, 5, 0], 5)
+  expect vector.pairs() == [(1, 9), (3, 0), (5, 0)]
+}
+
+test "paste refuses a vector that doesn't lie wholly inside" {
+  var vector = mostly_fives()
+  start = each(4, -1, Int.max_value(), Int.min_value())
+  expect vector.paste(start, Vector.new(3, 0, [(1, 5)])) fails :bad_paste(start, 3, 6)
+  expect vector.paste(start, Vector.new(Int.max_value(), 0)) fails :bad_paste(
+    start,
+    Int.max_value(),
+    6,
+  )
+  expect vector.paste(7, Vector.new(0, 5)) fails :bad_paste(7, 0, 6)
+  expect vector.paste(-1, Vector.new(0, 5)) fails :bad_paste(-1, 0, 6)
+  expect vector == mostly_fives()
+}
+
+test "an empty fill or paste may start anywhere up to the size, and changes nothing" {
+  var vector = mostly_fives()
+  start = each(0..=6)
+  vector.fill(start, start, 2)
+  vector.paste(start, Vector.new(0, 2))
+  expect vector == mostly_fives()
+}
+
+test "a vector may be pasted over itself" {
+  var vector = mostly_fives()
+  vector.paste(0, vector)
+  vector.paste(1, vector.slice(0, 5))
+  expect_holds(vector, [5, 5, 9, 5, 5, 2], 5)
+}
+
+test "writing the background over a long range doesn't step through it" {
+  size = each(1_000_000_000_000_000_000, Int.max_value())
+  long = Vector.new(size, 0, [(0, 1), (7, 2), (size - 1, 3)])
+  var filled = copy long, pasted = copy long
+  filled.fill(1, size - 1, 0)
+  expect filled.pairs() == [(0, 1), (size - 1, 3)]
+
+  pasted.paste(1, Vector.new(size - 2, 0, [(4, 6)]))
+  expect pasted.pairs() == [(0, 1), (5, 6), (size - 1, 3)]
+}
