@@ -71,3 +71,102 @@ pub fn Vector.paste(edit self, start: Int, other: Vector<T>) fails Problem {
   patch.put_vector(start, other)
   @entries.replace_range(@search(start), @search(start + other.size), patch.entries)
 }
+
+// A vector in the middle of a run of sets. It keeps them to one side, so that none of them moves an
+// entry, and `finish` merges them all in at once.
+pub type Draft<T: Key + Copy + Owned> { base: Vector<T>, changes: Map<Int, Change<T>> }
+  claim every position, _ in @changes { 0 <= position < @base.size }
+
+// The background may be large, so a position that's set to it doesn't hold a copy.
+type Change<T: Key + Copy + Owned> = cleared | stored(T)
+
+// Begins a run of sets. The vector is copied if the caller goes on using it.
+pub fn Vector.draft(take self) -> Draft<T> {
+  claim identical(result.origin(), old self)
+  claim every p: Int { result.at(p) == (old self).at(p) }
+
+  Draft { base: self, changes: Map() }
+}
+
+// Returns the latest value at a position, or none if that's outside the vector.
+pub fn Draft.get(self, position: Int) -> T? {
+  claim result == if 0 <= position < @origin().size { some(@at(position)) } else { none }
+
+  if 0 <= position < @base.size { @lookup(position) } else { none }
+}
+
+// Sets one position.
+pub fn Draft.set(edit self, position: Int, take value: T) fails Problem {
+  spec size = (old self).origin().size
+  claim if 0 <= position < size { succeeds } else { fails :out_of_range(position, size) }
+  claim if fails { identical(self, old self) }
+  claim identical(@origin(), (old self).origin())
+  claim if succeeds {
+    every p in 0..size {
+      @at(p) == if p == position { old value } else { (old self).at(p) }
+    }
+  }
+
+  if not 0 <= position < @base.size { fail :out_of_range(position, @base.size) }
+
+  // A change that's undone is forgotten, or a long run would keep every position that it visited.
+  if value == @base.lookup(position) {
+    @changes.swap_remove(position)
+  } else {
+    @changes[position] = if value == @base.background { :cleared } else { :stored(value) }
+  }
+}
+
+// Returns a vector with the latest values. The draft can still be used afterward.
+pub fn Draft.finish(self) -> Vector<T> {
+  claim result.size == @origin().size and result.background == @origin().background
+  claim every p in 0..result.size { result.at(p) == @at(p) }
+
+  var positions = @changes.keys()
+  positions.sort_by_int(position => position)
+
+  var finished = Vector.uniform(@base.size, @base.background), done = 0
+  finished.entries.reserve(@base.entries.size + positions.size)
+  for position in positions {
+    finished.put_entries(done, position, @base)
+    if @changes[position] is :stored(value) { finished.put_last(position, value) }
+    done = position + 1
+  }
+
+  finished.put_entries(done, @base.size, @base)
+  finished
+}
+
+fn Draft.lookup(self, position: Int) -> read T {
+  claim result == @at(position)
+
+  match @changes.get(position) {
+    some(:stored(value)) => value
+    some(:cleared) => @base.background
+    none => @base.lookup(position)
+  }
+}
+
+// Copies in a range, past all the stored positions, from a vector with the same background.
+fn Vector.put_entries(edit self, start: Int, end: Int, source: Vector<T>) {
+  proved require 0 <= start <= end <= @size and @ends_before(start)
+  proved require source.size == @size and source.background == @background
+  claim @size == old @size and @background == old @background and @ends_before(end)
+  claim every p in 0..start { @at(p) == (old self).at(p) }
+  claim every p in start..end { @at(p) == source.at(p) }
+
+  for i in source.search(start)..source.search(end) {
+    @put_last(source.entries[i].position, source.entries[i].value)
+  }
+}
+
+// The claims above are written in terms of these definitions, which are never compiled.
+
+// The vector that a draft began from.
+pub spec fn Draft.origin(self) -> Vector<T> { @base }
+
+// The latest value at a position.
+pub spec fn Draft.at(self, position: Int) -> T {
+  change = @changes.get(position) else return @base.at(position)
+  if change is :stored(value) { value } else { @base.background }
+}
