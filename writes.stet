@@ -28,6 +28,51 @@ pub fn Vector.set(edit self, position: Int, take value: T) fails Problem {
   }
 }
 
+// Sets each pair's position to its value. They may come in any order, and if a position repeats,
+// its last pair wins.
+pub fn Vector.scatter(edit self, pairs: [(Int, T)]) fails Problem {
+  spec size = old @size
+  claim if pairs.first_where(pair => not 0 <= pair.0 < size) is some((outside, _)) {
+    fails :out_of_range(outside, size)
+  } else {
+    succeeds
+  }
+
+  claim if fails { identical(self, old self) }
+  claim @size == old @size and @background == old @background
+  claim if succeeds {
+    every p in 0..size {
+      @at(p)
+        == if pairs.last_where(pair => pair.0 == p) is some((_, value)) {
+          value
+        } else {
+          (old self).at(p)
+        }
+    }
+  }
+
+  var draft = @draft()
+  for (position, value) in pairs { draft.set(position, value) }
+  self = draft.finish()
+}
+
+// For each pair in turn, replaces the value at its position with a function of that value and the
+// pair's amount. The first failure ends the call, and then nothing is written. All the positions
+// are checked before the function is called.
+pub fn Vector.accumulate<T: Key + Copy + Owned, A: Any, E>(
+  edit self,
+  pairs: [(Int, A)],
+  f: pure fn(T, A) -> T fails E,
+) fails Problem | E {
+  for (position, _) in pairs {
+    if not 0 <= position < @size { fail Problem.out_of_range(position, @size) }
+  }
+
+  var draft = @draft()
+  for (position, amount) in pairs { draft.set(position, f(draft.lookup(position), amount)) }
+  self = draft.finish()
+}
+
 // Sets the positions from start up to but not including end to one value. Unless that's the
 // background, each of them becomes an entry, and takes memory.
 pub fn Vector.fill(edit self, start: Int, end: Int, value: T) fails Problem {

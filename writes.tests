@@ -130,3 +130,84 @@ test "a draft forgets the cells that a moving value has left" {
 
   expect draft.changes.size == 2 and draft.finish().pairs() == [(999, 1)]
 }
+
+test "the last pair that's scattered to a position wins" {
+  var vector = mostly_fives()
+  vector.scatter([])
+  expect vector == mostly_fives()
+
+  vector.scatter([(4, 8), (0, 1), (4, 5), (0, 3), (2, 5)])
+  expect vector.pairs() == [(0, 3), (1, 9)]
+}
+
+test "scatter refuses the first position that's outside, and writes none of the others" {
+  var vector = mostly_fives()
+  expect vector.scatter([(0, 1), (9, 1), (-1, 1)]) fails :out_of_range(9, 6)
+  expect vector.get(0) == 5 and vector == mostly_fives()
+}
+
+test "a repeated position accumulates in the list's order" {
+  var vector = mostly_fives()
+  vector.accumulate([(2, 4), (1, 13), (2, 7), (2, 1)], (value, amount) => 2 * value - amount)
+  expect vector.pairs() == [(2, 9), (4, 2)]
+}
+
+test "amounts may be of another type, even one that a vector can't hold" {
+  var texts = Vector<Text>.new(3, "x")
+  texts.accumulate([(2, 1), (0, 7), (2, 3)], (text, number) => "{text}{number}")
+  expect texts.to_list() == ["x7", "x", "x13"]
+
+  var prices = Vector.new(2, Real(8.0))
+  prices.accumulate([(1, 1.5), (0, 0.5), (0, 2.0)], (price, factor) => Real(price.value() * factor))
+  expect prices.pairs() == [(1, Real(12.0))]
+}
+
+data Overdrawn { balance: Int, amount: Int }
+
+fn withdraw(balance: Int, amount: Int) -> Int {
+  if amount > balance { fail Overdrawn { balance, amount } }
+  balance - amount
+}
+
+test "accumulate fails as its earliest failing pair does, and changes nothing" {
+  var vector = mostly_fives()
+  expect vector.accumulate([(1, 4), (4, 3), (1, 6)], withdraw) fails Overdrawn {
+    balance: 2,
+    amount: 3,
+  }
+
+  expect vector.get(1) == 9 and vector == mostly_fives()
+
+  expect vector.accumulate([(1, 4), (4, 3), (1, 6), (6, 1)], withdraw) fails Problem.out_of_range(
+    6,
+    6,
+  )
+  expect vector == mostly_fives()
+}
+
+// A failure could be caught and dropped, but a panic can't.
+fn withdraw_only(allowed: [(Int, Int)], balance: Int, amount: Int) -> Int {
+  if not allowed.has((balance, amount)) { panic("a loop wouldn't have made this call") }
+  withdraw(balance, amount)
+}
+
+test "accumulate only makes the calls that a loop would, and stops at the first failure" {
+  var vector = mostly_fives()
+  calls = [(2, 1), (9, 4), (1, 3)]
+  pairs = [(4, 1), (1, 4), (4, 3), (0, 1), (1, 1)]
+  expect vector.accumulate(pairs, (a, b) => withdraw_only(calls, a, b)) fails Overdrawn {
+    balance: 1,
+    amount: 3,
+  }
+}
+
+test "accumulate makes no call for a list that's empty or refused" {
+  var vector = mostly_fives()
+  vector.accumulate(List<(Int, Int)>(), (a, b) => withdraw_only([], a, b))
+  pairs = [(0, 1), (9, 1), (-1, 1)]
+  expect vector.accumulate(pairs, (a, b) => withdraw_only([], a, b)) fails Problem.out_of_range(
+    9,
+    6,
+  )
+  expect vector == mostly_fives()
+}

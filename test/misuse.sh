@@ -27,6 +27,11 @@ expect_report effect-not-allowed \
   "$vector; _ = v.combine_absorbing(v, 0, (a, b) => a * b * Random.below(9))"
 expect_report capture-edited "$vector; var calls = 0; _ = v.map(a => { calls += 1; a + calls })"
 
+# Nor can one that accumulates, since a call that fails has to leave everything as it was.
+accumulate="var $vector; v.accumulate([(0, 1)], (a, b) =>"
+expect_report 'check: passed' "$accumulate a + b); _ = v.get(0)"
+expect_report effect-not-allowed "$accumulate a + b + Random.below(9)); _ = v.get(0)"
+
 # A float's == would drop -0 beside a background of 0.
 expect_report unmet-trait '_ = Vector.new(3, 0.0)'
 expect_report unmet-trait "$vector; _ = v.map(a => F64(a))"
