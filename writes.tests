@@ -211,3 +211,138 @@ test "accumulate makes no call for a list that's empty or refused" {
   )
   expect vector == mostly_fives()
 }
+
+// Most of these are inside a vector of size 8.
+type Place = Int where -1 <= it <= 9
+
+type Write =
+  | set(Place, Digit)
+  | drafted(List<(Place, Digit)>)
+  | scatter(List<(Place, Digit)>)
+  | accumulate(List<(Place, Digit)>, Operator)
+  | fill(Place, Place, Digit)
+  | paste(Place, Sample)
+
+// A long list would nearly always be refused.
+fn few_pairs(given: [(Place, Digit)]) -> List<(Int, Int)> {
+  given.first_items(5).map(((position, value)) => (Int(position), Int(value)))
+}
+
+fn Sample.shortened(self) -> Sample { Sample { ..self, digits: @digits.first_items(4) } }
+
+fn check_inside(values: [Int], position: Int) {
+  if values.get(position) is none { fail Problem.out_of_range(position, values.size) }
+}
+
+// What a write makes of a full list.
+fn Write.on_list(self, take values: List<Int>) -> List<Int> {
+  match self {
+    :set(position, value) => {
+      check_inside(values, position)
+      values[position] = value
+    }
+    :drafted(sets) => for (position, value) in sets {
+      if 0 <= position < values.size { values[position] = value }
+    }
+    :scatter(given) => for (position, value) in few_pairs(given) {
+      check_inside(values, position)
+      values[position] = value
+    }
+    :accumulate(given, f) => {
+      for (position, _) in few_pairs(given) { check_inside(values, position) }
+      for (position, amount) in few_pairs(given) {
+        values[position] = f.apply(values[position], amount)
+      }
+    }
+    :fill(start, end, value) => {
+      if start < 0 or end < start or end > values.size {
+        fail Problem.bad_range(start, end, values.size)
+      }
+
+      for position in start..end { values[position] = value }
+    }
+    :paste(start, sample) => {
+      pasted = sample.shortened().values()
+      if start < 0 or start + pasted.size > values.size {
+        fail Problem.bad_paste(start, pasted.size, values.size)
+      }
+
+      for i, value in pasted { values[start + i] = value }
+    }
+  }
+
+  values
+}
+
+fn Write.on_vector(self, edit vector: Vector<Int>) {
+  match self {
+    :set(position, value) => vector.set(position, value)
+    :drafted(sets) => vector = drafted(vector, sets)
+    :scatter(given) => vector.scatter(few_pairs(given))
+    :accumulate(given, f) => vector.accumulate(few_pairs(given), (a, b) => f.apply(a, b))
+    :fill(start, end, value) => vector.fill(start, end, value)
+    :paste(start, sample) => vector.paste(start, sample.shortened().vector())
+  }
+}
+
+// Makes a run of sets, carrying on past any that are refused, and reads everything after each.
+fn drafted(vector: Vector<Int>, sets: [(Place, Digit)]) -> Vector<Int> {
+  var draft = vector.draft(), values = vector.to_list()
+  for (position, value) in sets {
+    if 0 <= position < values.size {
+      draft.set(position, value)
+      values[position] = value
+    } else {
+      expect draft.set(position, value) fails Problem.out_of_range(position, values.size)
+    }
+
+    for p in -1..=values.size { expect draft.get(p) == values.get(p) }
+  }
+
+  draft.finish()
+}
+
+test "any series of writes agrees with a full list, and fails as it does" (
+  digits: [Digit; 8],
+  background: Digit,
+  writes: List<Write>,
+) {
+  sample = Sample { digits: digits.first_items(each(0, 3, 8)), background }
+  var vector = sample.vector(), values = sample.values()
+  for write in writes {
+    var expected = "done", actual = "done"
+    values = write.on_list(values) catch problem {
+      expected = "{problem}"
+      values
+    }
+
+    write.on_vector(edit vector) catch problem { actual = "{problem}" }
+    expect actual == expected
+    expect_holds(vector, values, background)
+
+    built = Vector<Int>.from_list(values, background)
+    expect vector == built and vector.rebase() == built.rebase()
+  }
+}
+
+test "writes of values that own memory behave as writes of Ints do" (
+  sample: Sample,
+  given: List<(Digit, Digit)>,
+) {
+  pairs = given.map(((position, value)) => (Int(position), Int(value)))
+  var numbers = Vector.new(sample.digits.size + 3, 1)
+  var cells = numbers.map(as_cell)
+  numbers.paste(2, sample.vector())
+  cells.paste(2, sample.cells())
+  numbers.scatter(pairs)
+  cells.scatter(pairs.map(((position, value)) => (position, as_cell(value))))
+  expect cells == numbers.map(as_cell)
+
+  for (position, value) in pairs {
+    numbers.set(position, value)
+    cells.set(position, as_cell(value))
+    numbers.fill(value, 2, position)
+    cells.fill(value, 2, as_cell(position))
+    expect cells == numbers.map(as_cell)
+  }
+}
