@@ -154,11 +154,13 @@ pub fn Draft.set(edit self, position: Int, take value: T) fails Problem {
 
   if not 0 <= position < @base.size { fail :out_of_range(position, @base.size) }
 
-  // A change that's undone is forgotten, or a long run would keep every position that it visited.
-  if value == @base.lookup(position) {
-    @changes.swap_remove(position)
+  if value != @base.background {
+    @changes[position] = :stored(value)
+  } else if @base.lookup(position) != value {
+    @changes[position] = :cleared
   } else {
-    @changes[position] = if value == @base.background { :cleared } else { :stored(value) }
+    // There's nothing to clear, and a long run mustn't keep every position that it has visited.
+    @changes.swap_remove(position)
   }
 }
 

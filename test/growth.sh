@@ -59,6 +59,10 @@ ignores_length 'v.rebase() == v'
 ignores_length '(v.map(x => share_of(6, x)).size catch _ { -1 }) == -1'
 ignores_length '(v.combine(v, share_of).size catch _ { -1 }) == -1'
 ignores_length 'texts = v.map(x => "{x}"); texts.concat(texts).rebase().slice(1, n).count("3") == 1'
+ignores_length 'var w = copy v; w.set(n - 1, 1); w.scatter([(n - 2, 1)]); w.stored_count() == 4'
+ignores_length 'var w = copy v; w.accumulate([(n - 1, 1)], max); w.stored_count() == 3'
+ignores_length 'var w = copy v; w.fill(1, n, 0); w.stored_count() == 1'
+ignores_length 'var w = copy v; w.paste(1, v.slice(0, n - 1)); w.stored_count() == 3'
 
 # Nor do short gaps between the entries cost anything.
 spaced='v = Vector.new(100 * n, 0, List.filled_by(100, i => (i * n, 1)))'
@@ -98,6 +102,25 @@ is_n_log_n 'v.gather(List.filled_by(n, i => i * 7919 % n)).stored_count() == n'
 is_n_log_n 'v.map(x => share_of(n, x)).background == n'
 is_n_log_n 'v.combine(v, share_of).background == 1'
 
+# w and the draft d store the first n of their 2n positions, and there are n scattered pairs. d has
+# its own copy of w, which would otherwise be made only for a condition that uses w.
+write_grows_by() {
+  setup='var w = counting(n).concat(Vector.new(n, 0)); var d = (copy w).draft()'
+  setup="$setup; pairs = List.filled_by(n, i => (i * 7919 % (2 * n), -1))"
+  check 1024 65536 "$1" "$setup" "$2"
+}
+
+write_grows_by 2 'w.set(1, -1); w.get(1) == -1'
+write_grows_by 2 'd.set(0, 0); d.set(n, 1); d.get(0) == 0'
+write_grows_by 70 'w.set(0, 0); w.stored_count() == n - 1'
+write_grows_by 70 'w.scatter([(0, 0)]); w.stored_count() == n - 1'
+write_grows_by 70 'w.fill(1, 2 * n, 7); w.stored_count() == 2 * n'
+write_grows_by 70 'w.fill(0, n / 2, 0); w.stored_count() == n / 2'
+write_grows_by 70 'w.paste(n / 2, counting(n)); w.stored_count() == n + n / 2'
+write_grows_by 110 'for (p, x) in pairs { d.set(p, x) }; d.finish().count(-1) == n'
+write_grows_by 110 'w.scatter(pairs); w.count(-1) == n'
+write_grows_by 110 'w.accumulate(pairs, min); w.count(-1) == n'
+
 # The background is stored once, so no call may pay for it again at each entry or position. Here it
 # grows 16 times along with the entries, and such a call's cost would grow 256 times.
 pays_for_background_once() {
@@ -123,5 +146,11 @@ pays_for_background_once 'evens.combine_absorbing(odds, big, (a, _) => a).stored
 pays_for_background_once 'evens.combine_absorbing(small, big, (a, _) => a) == evens'
 pays_for_background_once 'small.combine_absorbing(evens, big, (_, b) => b) == evens'
 pays_for_background_once 'evens.combine_absorbing(small, small.background, (_, b) => b) == small'
+pays_for_background_once 'var w = copy evens; for (p, x) in evens.pairs() { w.set(p, x) }; w == evens'
+pays_for_background_once 'var w = copy evens; w.scatter(odds.pairs()); w.stored_count() == 2 * n'
+pays_for_background_once 'var w = copy evens; w.accumulate(odds.pairs(), (_, b) => b); w != evens'
+pays_for_background_once 'var w = copy evens; w.fill(0, 2 * n, big); w.stored_count() == 0'
+pays_for_background_once 'var w = copy evens; w.paste(0, odds); w == odds'
+pays_for_background_once 'var w = copy evens; w.paste(0, small); w.stored_count() == 2 * n'
 
 exit $status

@@ -12,6 +12,7 @@ const gap = size / stored
 const cpu_limit = 10s
 
 data WrongAnswer { operation: Text, expected: Int, actual: Int }
+data WrongValues {}
 data NoParts { total: Int }
 
 // This rejects a background of 0.
@@ -24,6 +25,42 @@ fn measure<E: Copy>(operation: Str, expected: Int, run: fn() -> Vector<Int> fail
   actual = tasks.isolated(limits: limits, () => run().stored_count())
   Console.print("{operation}: {(Clock.monotonic() - start).micros()} us")
   if actual != expected { fail WrongAnswer { operation, expected, actual } }
+}
+
+// Adds each amount by reading and setting its position.
+fn add_in_turn(vector: Vector<Int>, amounts: [(Int, Int)]) -> Vector<Int> {
+  var draft = vector.draft()
+  for (position, amount) in amounts {
+    count = draft.get(position) else panic("every position is inside the vector")
+    draft.set(position, count + amount)
+  }
+
+  draft.finish()
+}
+
+// Returns what a write makes of a copy of a vector.
+fn written<E>(take vector: Vector<Int>, write: fn(edit Vector<Int>) fails E) -> Vector<Int>
+    fails E {
+  write(edit vector)
+  vector
+}
+
+// A million events, two at each of half a million positions.
+fn count_events() {
+  zeros = Vector.new(size, 0)
+  events = List.filled_by(stored, i => (i * 7919 % 500_000 * 1_000_000_000, 1))
+  twos = Vector.new(size, 0, List.filled_by(500_000, i => (i * 1_000_000_000, 2)))
+  measure("count by a draft", 500_000, () => checked(add_in_turn(zeros, events), twos))
+  measure(
+    "count by a list",
+    500_000,
+    () => checked(written(zeros, v => v.accumulate(events, (a, b) => a + b)), twos),
+  )
+}
+
+fn checked(take actual: Vector<Int>, expected: Vector<Int>) -> Vector<Int> {
+  if actual != expected { fail WrongValues {} }
+  actual
 }
 
 fn main() {
@@ -53,4 +90,22 @@ fn main() {
   measure("combine, backgrounds rejected", 0, () => full.combine(full, share_of))
   measure("rebase, same background", stored, () => left.rebase())
   measure("rebase, all values differ", stored - 1, () => full.rebase())
+
+  // Each of these falls between two of left's entries.
+  between = positions.map(position => (position + 1, 1))
+  cleared = positions.map(position => (position, 0))
+  measure("set", stored + 1, () => written(left, v => v.set(1, 1)))
+  measure("draft", 2 * stored, () => add_in_turn(left, between))
+  measure("scatter", 2 * stored, () => written(left, v => v.scatter(between)))
+  measure("scatter the background", 0, () => written(left, v => v.scatter(cleared)))
+  measure("accumulate", 2 * stored, () => written(left, v => v.accumulate(between, max)))
+  measure("fill", 2 * stored, () => written(left, v => v.fill(1, stored + 1, 1)))
+  measure("fill with the background", 1, () => written(left, v => v.fill(1, size, 0)))
+  measure("paste", stored, () => written(left, v => v.paste(0, right)))
+  measure("paste, two backgrounds", 2 * stored, () => written(left, v => v.paste(1, ones)))
+
+  // A weak hash would put all of these in one bucket.
+  aligned = List.filled_by(stored, i => ((stored - i) << 39, 1))
+  measure("draft, aligned positions", stored, () => add_in_turn(Vector.new(size, 0), aligned))
+  count_events()
 }
