@@ -69,6 +69,19 @@ pub fn absorb_by_table(
   left.combine_absorbing(right, absorbing, (a, b) => answer_for_pair(answers, a, b))
 }
 
+pub fn accumulate_by_table(
+  edit vector: Vector<Int>,
+  pairs: [(Int, Int)],
+  answers: Map<(Int, Int), Int>,
+) {
+  // The function is never called for a list that's refused.
+  claim if any pair in pairs { not 0 <= pair.0 < (old vector).size } {
+    answer_for_pair never called
+  }
+
+  vector.accumulate(pairs, (value, amount) => answer_for_pair(answers, value, amount))
+}
+
 fn answer_for_pair(answers: Map<(Int, Int), Int>, a: Int, b: Int) -> Int {
   answers.get((a, b)) else fail NoAnswerForPair { inputs: (a, b) }
 }

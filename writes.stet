@@ -41,18 +41,17 @@ pub fn Vector.scatter(edit self, pairs: [(Int, T)]) fails Problem {
   claim if fails { identical(self, old self) }
   claim @size == old @size and @background == old @background
   claim if succeeds {
-    every p in 0..size {
-      @at(p)
-        == if pairs.last_where(pair => pair.0 == p) is some((_, value)) {
-          value
-        } else {
-          (old self).at(p)
-        }
-    }
+    every p in 0..size { @at(p) == (old self).at_after(pairs, p) }
   }
 
   var draft = @draft()
-  for (position, value) in pairs { draft.set(position, value) }
+  for i, (position, value) in pairs {
+    invariant identical(draft.origin(), self)
+    invariant every p in 0..size { draft.at(p) == @at_after(pairs[..i], p) }
+
+    draft.set(position, value)
+  }
+
   self = draft.finish()
 }
 
@@ -64,12 +63,50 @@ pub fn Vector.accumulate<T: Key + Copy + Owned, A: Any, E>(
   pairs: [(Int, A)],
   f: pure fn(T, A) -> T fails E,
 ) fails Problem | E {
+  spec size = old @size
+  spec fits = every pair in pairs { 0 <= pair.0 < size }
+  claim if pairs.first_where(pair => not 0 <= pair.0 < size) is some((outside, _)) {
+    fails Problem.out_of_range(outside, size)
+  }
+
+  claim if fails { identical(self, old self) }
+  claim @size == old @size and @background == old @background
+
+  // Either a plain loop gets through all the pairs, and leaves these values...
+  claim if succeeds {
+    any writes: [(Int, T)] {
+      (old self).loop_makes<A, E>(writes, pairs, f)
+        and writes.size == pairs.size
+        and every p in 0..size { @at(p) == (old self).at_after(writes, p) }
+    }
+  }
+
+  // ...or it stops with this failure.
+  claim if fits and fails reported {
+    any writes: [(Int, T)] {
+      (old self).loop_makes<A, E>(writes, pairs, f)
+        and writes.size < pairs.size
+        and (old self).next_value<A, E>(writes, pairs[writes.size], f) fails problem
+        and identical(reported, problem)
+    }
+  }
+
   for (position, _) in pairs {
     if not 0 <= position < @size { fail Problem.out_of_range(position, @size) }
   }
 
   var draft = @draft()
-  for (position, amount) in pairs { draft.set(position, f(draft.lookup(position), amount)) }
+  spec var made: [(Int, T)] = []
+  for i, (position, amount) in pairs {
+    invariant identical(draft.origin(), self)
+    invariant made.size == i and @loop_makes<A, E>(made, pairs, f)
+    invariant every p in 0..size { draft.at(p) == @at_after(made, p) }
+
+    value = f(draft.lookup(position), amount)
+    spec made = made + [(position, value)]
+    draft.set(position, value)
+  }
+
   self = draft.finish()
 }
 
@@ -114,7 +151,36 @@ pub fn Vector.paste(edit self, start: Int, other: Vector<T>) fails Problem {
   var patch = Vector.uniform(@size, @background)
   patch.entries.reserve(other.size - other.count(@background))
   patch.put_vector(start, other)
-  @entries.replace_range(@search(start), @search(start + other.size), patch.entries)
+  prove every entry in patch.entries { patch.at(entry.position) == entry.value }
+  @splice(start, start + other.size, patch)
+}
+
+// Replaces the entries in a range with those of a vector that stores nothing outside it.
+fn Vector.splice(edit self, start: Int, end: Int, take patch: Vector<T>) {
+  proved require start <= end and patch.size == @size and patch.background == @background
+  proved require every entry in patch.entries { start <= entry.position < end }
+  claim @size == old @size and @background == old @background
+  claim every p in 0..start { @at(p) == (old self).at(p) }
+  claim every p in start..end { @at(p) == (old patch).at(p) }
+  claim every p in end..@size { @at(p) == (old self).at(p) }
+
+  first = @search(start)
+  after = @search(end)
+  spec before = @entries
+  spec added = patch.entries
+  @entries.replace_range(first, after, patch.entries)
+  prove every i in 0..first { @entries[i] == before[i] and @entries[i].position < start }
+  prove every i in first..first + added.size {
+    @entries[i] == added[i - first] and start <= @entries[i].position < end
+  }
+
+  prove every i in first + added.size..@entries.size {
+    @entries[i] == before[i - first - added.size + after] and end <= @entries[i].position
+  }
+
+  prove every i in 0..added.size { @entries[first + i] == added[i] }
+  prove every i in after..before.size { @entries[i - after + first + added.size] == before[i] }
+  prove is_ascending(@entries)
 }
 
 // A vector in the middle of a run of sets. It keeps them to one side, so that none of them moves an
@@ -147,7 +213,7 @@ pub fn Draft.set(edit self, position: Int, take value: T) fails Problem {
   claim if fails { identical(self, old self) }
   claim identical(@origin(), (old self).origin())
   claim if succeeds {
-    every p in 0..size {
+    every p: Int {
       @at(p) == if p == position { old value } else { (old self).at(p) }
     }
   }
@@ -174,12 +240,25 @@ pub fn Draft.finish(self) -> Vector<T> {
 
   var finished = Vector.uniform(@base.size, @base.background), done = 0
   finished.entries.reserve(@base.entries.size + positions.size)
-  for position in positions {
+  prove every p: Int { @changes.has(p) == positions.has(p) }
+  prove every i in 0..positions.size {
+    every j in 0..i { positions[j] < positions[i] }
+  }
+
+  for i, position in positions {
+    invariant done == if i == 0 { 0 } else { positions[i - 1] + 1 }
+    invariant finished.size == @base.size
+      and finished.background == @base.background
+      and finished.ends_before(done)
+    invariant every p in 0..done { finished.at(p) == @at(p) }
+
+    prove every p in done..position { not @changes.has(p) }
     finished.put_entries(done, position, @base)
     if @changes[position] is :stored(value) { finished.put_last(position, value) }
     done = position + 1
   }
 
+  prove every p in done..@base.size { not @changes.has(p) }
   finished.put_entries(done, @base.size, @base)
   finished
 }
@@ -203,6 +282,12 @@ fn Vector.put_entries(edit self, start: Int, end: Int, source: Vector<T>) {
   claim every p in start..end { @at(p) == source.at(p) }
 
   for i in source.search(start)..source.search(end) {
+    invariant @size == old @size
+      and @background == old @background
+      and @ends_before(min(source.position_of(i), end))
+    invariant every p in 0..start { @at(p) == (old self).at(p) }
+    invariant every p in start..min(source.position_of(i), end) { @at(p) == source.at(p) }
+
     @put_last(source.entries[i].position, source.entries[i].value)
   }
 }
@@ -216,4 +301,37 @@ pub spec fn Draft.origin(self) -> Vector<T> { @base }
 pub spec fn Draft.at(self, position: Int) -> T {
   change = @changes.get(position) else return @base.at(position)
   if change is :stored(value) { value } else { @base.background }
+}
+
+// What the full list holds at a position once some values have been written to it, in order.
+pub spec fn Vector.at_after(self, writes: [(Int, T)], position: Int) -> T {
+  (target, value) = writes.last() else return @at(position)
+  if target == position { value } else { @at_after(writes[..writes.size - 1], position) }
+}
+
+// Whether these are the first writes of a plain loop that accumulates into the full list. A
+// recursive definition would be shorter, but would stop a caller's proof if their function could
+// ever panic, as `a + b` can.
+spec fn Vector.loop_makes<T: Key + Copy + Owned, A: Any, E>(
+  self,
+  writes: [(Int, T)],
+  pairs: [(Int, A)],
+  f: fn(T, A) -> T fails E,
+) -> Bool {
+  writes.size <= pairs.size and every i in 0..writes.size {
+    writes[i].0 == pairs[i].0
+      and @next_value<A, E>(writes[..i], pairs[i], f) returns value
+      and value == writes[i].1
+  }
+}
+
+// What that loop writes for a pair, after some earlier writes.
+spec fn Vector.next_value<T: Key + Copy + Owned, A: Any, E>(
+  self,
+  writes: [(Int, T)],
+  pair: (Int, A),
+  f: fn(T, A) -> T fails E,
+) -> T fails Problem | E {
+  if not 0 <= pair.0 < @size { fail Problem.out_of_range(pair.0, @size) }
+  f(@at_after(writes, pair.0), pair.1)
 }
