@@ -22,11 +22,12 @@ fn main() {
 }
 ```
 
-demo/main.stet is a longer example.
+demo/main.stet is a longer example, and "Writes" below has one that counts events.
 
 ## Calls
-Positions count from 0, and a size can be any Int that isn't negative. No call changes a vector. In
-the costs, n and m are the numbers of stored entries, and k is the size of a list that's passed in.
+Positions count from 0, and a size can be any Int that isn't negative. None of these calls changes a
+vector. In the costs, n and m are the numbers of stored entries, and k is the size of a list that's
+passed in.
 
 | Call | What it gives | Cost |
 |-|-|-|
@@ -50,19 +51,20 @@ at each entry. The exception is an absorbing value that's neither side's backgro
 compared with both values before each call of `f`.
 
 A call fails with a `Problem` for a negative size, a position or range outside the vector, a
-position that's given twice, two sizes that differ, or a joined size that doesn't fit in an Int.
-`==` compares both the values and the backgrounds.
+position that's given twice to `new`, two sizes that differ, a joined size that doesn't fit in an
+Int, or a paste that doesn't lie wholly inside. `==` compares both the values and the backgrounds.
 
 **Backgrounds.** `slice` and `gather` keep the background. `concat` keeps whichever of the two leaves
 less to store, or the first on a tie. The other one has to be written out, so joining two huge
 vectors with different backgrounds runs out of memory, as `to_list` of a huge vector does. `rebase`
 keeps the current background on a tie, and otherwise takes the tied value that appears first.
 
-**Your functions** have to be pure, since one call stands for every background position. They may
-change the type, and may fail, and you get the failure that the full list would have met first. They
-are called on the background even if no position holds it. A failure there is harmless, unless the
-vector is empty, but a panic isn't. So divide with `a.checked_div(b) else fail …` if a background
-might be 0. After such a failure each value is looked up in turn, which multiplies the cost by log n.
+**Your functions** for mapping and combining have to be pure, since one call stands for every
+background position. They may change the type, and may fail, and you get the failure that the full
+list would have met first. They are called on the background even if no position holds it. A failure
+there is harmless, unless the vector is empty, but a panic isn't. So divide with
+`a.checked_div(b) else fail …` if a background might be 0. After such a failure each value is looked
+up in turn, which multiplies the cost by log n.
 
 **An absorbing value** is one for which `f(absorbing, x)` and `f(x, absorbing)` are always
 `absorbing`. It's taken on trust: the result holds it wherever either side does, without calling `f`.
@@ -85,6 +87,59 @@ fn main() {
 }
 ```
 
+## Writes
+A write changes a `var` in place, and leaves any copy that you kept as it was. It never changes the
+size or the background, and writing the background removes the entry. One that's refused, or whose
+function fails, changes nothing.
+
+```stet
+import local/sparse { Vector }
+
+fn main() {
+  // Count a list of events. Each is a page, and a number of visits to it.
+  var visits = Vector.new(1_000_000_000, 0)
+  visits.accumulate([(42, 1), (7, 1), (42, 3)], (count, more) => count + more)
+
+  // Or count them as they arrive, in a draft, which always reads its latest values.
+  var draft = visits.draft()
+  for page in [7, 900, 7] {
+    count = draft.get(page) else panic("there's no such page")
+    draft.set(page, count + 1)
+  }
+
+  visits = draft.finish()
+  Console.print("{visits.pairs()}")  // [(7, 3), (42, 4), (900, 1)]
+}
+```
+
+| Write | What it does | Cost |
+|-|-|-|
+| `set(position, value)` | Sets one position. **For many sets, use a draft** | log n, plus n if it adds or removes an entry |
+| `scatter(pairs)` | Sets each `(position, value)`. If a position repeats, its last pair wins | n + k log(n + k) |
+| `accumulate(pairs, f)` | For each `(position, amount)` in turn, writes `f(current value, amount)` | n + k log(n + k) |
+| `fill(start, end, value)` | Sets the positions from start up to but not including end | n, plus the range's length unless the value is the background |
+| `paste(start, other)` | Writes all of the other's values from start on, including its background | n + m, plus the other's size if the backgrounds differ |
+
+**There's no limit on what a fill or a paste stores.** Filling a huge range with anything but your
+background, or pasting a huge vector with another background, runs out of memory and stops the
+program.
+
+**A list** may be in any order. Its first position that's out of range is refused, before any call
+of `f`. Each list pays for the n stored entries, so put many short ones through a draft instead.
+`accumulate`'s amounts may be of any type. Its `f` has to be pure, and is only called as a loop over
+your list would call it, up to the first failure, which is the one that you get.
+
+**A draft** holds a run of sets to one side, and merges them in when you finish. It's a value of its
+own, so the vector that it began from doesn't change until you assign the result to it. Here k is
+the number of positions that have been set.
+
+| Call | What it does | Cost |
+|-|-|-|
+| `vector.draft()` | Begins a `Draft` | 1, or n if you go on using the vector, which is then copied |
+| `draft.get(position)` | The latest value, or none outside the vector | log n, on average |
+| `draft.set(position, value)` | Sets one position, or refuses it and keeps the earlier sets | log n, on average |
+| `draft.finish()` | A vector with the latest values. You can carry on with the draft | n + k log(n + k) |
+
 ## What's proved
 These are proved for vectors of Int, and for any function that's given as a table of its answers and
 failures (proved.stet). The code is the same for other types.
@@ -104,13 +159,19 @@ failures (proved.stet). The code is the same for other types.
 - `concat` keeps the more common of the two backgrounds, or the first on a tie.
 - `rebase` changes no value, picks a most common one, and never stores more than before. It changes
   the background only for a value that's strictly more common.
+- Each write, and a draft's reads and result, give the values that they would give on a full list,
+  with the same size and background. A write that's refused, or whose function fails, changes nothing.
+- `accumulate` leaves the values that a plain loop would, or fails as that loop first would. It
+  doesn't call your function for a list that's refused.
 - A `Real` gives back the float that it was given. Two are equal exactly when their floats have the
   same bits, or are both NaN.
 - No index or sum in the package panics. Your function still can, and memory can still run out.
 
 ## What's only tested
 - Which of two new backgrounds wins a tie in `rebase`. This is compared with full lists.
-- Vectors of Text, Reals, optionals and variants, and the wording of a `Problem`.
+- That `accumulate` makes no calls of your function beyond those that the loop would make.
+- Vectors of Text, Reals, optionals and variants, amounts that aren't Ints, and the wording of a
+  `Problem`.
 - That the compiler refuses a function with effects, and a vector of plain floats (test/misuse.sh).
 - The costs in the table, including that only the sparser side is visited. test/growth.sh counts
   each call's work and memory at two sizes, with small and large backgrounds, and limits how much
@@ -119,3 +180,5 @@ failures (proved.stet). The code is the same for other types.
   10^18, and fails if one takes 10 s. Each took 3 to 25 ms on the author's machine, except for
   building from shuffled pairs (55 ms), rebasing a million different values (85 ms), combining when
   the backgrounds are rejected (100 ms) and gathering at a million scattered positions (110 ms).
+  Counting a million events into an empty vector took 0.1 s, by a draft or by a list. A million
+  scattered writes to a vector that already had a million entries took 0.4 to 1.5 s.

@@ -32,4 +32,15 @@ fn main() {
 
   stock = Vector.from_list([0, 12, 0, 0, 3], 0)
   show("Value of the shelf's stock", shelf.combine(stock, times))
+
+  // Count the visits to each product's page, first from a list and then as they arrive.
+  var visits = Vector.new(products, 0)
+  visits.accumulate([(42, 1), (7, 1), (42, 3)], (count, more) => count + more)
+  var draft = visits.draft()
+  for product in [7, 900, 7] {
+    count = draft.get(product) else panic("these products exist")
+    draft.set(product, count + 1)
+  }
+
+  show("Visits", draft.finish())
 }

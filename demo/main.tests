@@ -11,5 +11,6 @@ test "the demo prices a billion products" {
     "Shelf: [450, 200, 200, 500, 200]",
     "Shelf, rebased: 200 except [(0, 450), (3, 500)]",
     "Value of the shelf's stock: 0 except [(1, 2400), (4, 600)]",
+    "Visits: 0 except [(7, 3), (42, 4), (900, 1)]",
   ]
 }
