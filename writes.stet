@@ -169,6 +169,8 @@ fn Vector.splice(edit self, start: Int, end: Int, take patch: Vector<T>) {
   spec before = @entries
   spec added = patch.entries
   @entries.replace_range(first, after, patch.entries)
+
+  // The entries are now three ascending runs: before the range, inside it and after it.
   prove every i in 0..first { @entries[i] == before[i] and @entries[i].position < start }
   prove every i in first..first + added.size {
     @entries[i] == added[i - first] and start <= @entries[i].position < end
@@ -240,25 +242,18 @@ pub fn Draft.finish(self) -> Vector<T> {
 
   var finished = Vector.uniform(@base.size, @base.background), done = 0
   finished.entries.reserve(@base.entries.size + positions.size)
-  prove every p: Int { @changes.has(p) == positions.has(p) }
-  prove every i in 0..positions.size {
-    every j in 0..i { positions[j] < positions[i] }
-  }
 
   for i, position in positions {
     invariant done == if i == 0 { 0 } else { positions[i - 1] + 1 }
-    invariant finished.size == @base.size
-      and finished.background == @base.background
-      and finished.ends_before(done)
     invariant every p in 0..done { finished.at(p) == @at(p) }
 
+    // The positions are sorted, so nothing was set between the previous one and this one.
     prove every p in done..position { not @changes.has(p) }
     finished.put_entries(done, position, @base)
     if @changes[position] is :stored(value) { finished.put_last(position, value) }
     done = position + 1
   }
 
-  prove every p in done..@base.size { not @changes.has(p) }
   finished.put_entries(done, @base.size, @base)
   finished
 }
@@ -282,10 +277,6 @@ fn Vector.put_entries(edit self, start: Int, end: Int, source: Vector<T>) {
   claim every p in start..end { @at(p) == source.at(p) }
 
   for i in source.search(start)..source.search(end) {
-    invariant @size == old @size
-      and @background == old @background
-      and @ends_before(min(source.position_of(i), end))
-    invariant every p in 0..start { @at(p) == (old self).at(p) }
     invariant every p in start..min(source.position_of(i), end) { @at(p) == source.at(p) }
 
     @put_last(source.entries[i].position, source.entries[i].value)

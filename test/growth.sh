@@ -146,7 +146,8 @@ pays_for_background_once 'evens.combine_absorbing(odds, big, (a, _) => a).stored
 pays_for_background_once 'evens.combine_absorbing(small, big, (a, _) => a) == evens'
 pays_for_background_once 'small.combine_absorbing(evens, big, (_, b) => b) == evens'
 pays_for_background_once 'evens.combine_absorbing(small, small.background, (_, b) => b) == small'
-pays_for_background_once 'var w = copy evens; for (p, x) in evens.pairs() { w.set(p, x) }; w == evens'
+pays_for_background_once \
+  'var w = copy evens; for (p, x) in evens.pairs() { w.set(p, x) }; w == evens'
 pays_for_background_once 'var w = copy evens; w.scatter(odds.pairs()); w.stored_count() == 2 * n'
 pays_for_background_once 'var w = copy evens; w.accumulate(odds.pairs(), (_, b) => b); w != evens'
 pays_for_background_once 'var w = copy evens; w.fill(0, 2 * n, big); w.stored_count() == 0'
