@@ -161,6 +161,7 @@ failures (proved.stet). The code is the same for other types.
   the background only for a value that's strictly more common.
 - Each write, and a draft's reads and result, give the values that they would give on a full list,
   with the same size and background. A write that's refused, or whose function fails, changes nothing.
+- A vector that has been written to equals one built directly with the same values and background.
 - `accumulate` leaves the values that a plain loop would, or fails as that loop first would. It
   doesn't call your function for a list that's refused.
 - A `Real` gives back the float that it was given. Two are equal exactly when their floats have the

@@ -117,3 +117,35 @@ pub fn skipping_is_safe(
   merged = left.combine(right, (a, b) => absorbing_function(a, b, absorbing, answers))
   skipped.background == merged.background and skipped.get(position) == merged.get(position)
 }
+
+pub type Write =
+  | set(position: Int, value: Int)
+  | drafted_set(position: Int, value: Int)
+  | scatter(List<(Int, Int)>)
+  | accumulate(pairs: List<(Int, Int)>, answers: Map<(Int, Int), Int>)
+  | fill(start: Int, end: Int, value: Int)
+  | paste(start: Int, other: Vector<Int>)
+
+// Nothing tells a vector that's been written to from one that's built with the same values and the
+// old background. A write that fails leaves no trace at all.
+pub fn writing_leaves_no_trace(edit vector: Vector<Int>, write: Write) -> Bool {
+  claim if succeeds { result } else { vector == old vector }
+
+  background = vector.background
+  match write {
+    :set(position, value) => vector.set(position, value)
+    :drafted_set(position, value) => {
+      var draft = vector.draft()
+      draft.set(position, value)
+      vector = draft.finish()
+    }
+    :scatter(pairs) => vector.scatter(pairs)
+    :accumulate(pairs, answers) => accumulate_by_table(edit vector, pairs, answers)
+    :fill(start, end, value) => vector.fill(start, end, value)
+    :paste(start, other) => vector.paste(start, other)
+  }
+
+  built = Vector.from_list(vector.to_list(), background)
+  proof sparse.equality_goes_by_values(vector, built)
+  vector == built
+}
