@@ -19,6 +19,8 @@ None.
 10. No write changes the size, the background or a copy that I kept beforehand.
 11. Accumulating only calls my function with what a loop over my list would pass it, stopping at the
     first failure. It isn't called at all if a position is out of range.
+12. A tie for the lowest or the highest always goes to the first position.
+13. Asking for the total, the lowest or the highest never crashes, and never changes the vector.
 
 ## Other rules
 - A position that's given twice when a vector is built is refused even if both values agree, since
@@ -29,6 +31,10 @@ None.
 - A refused paste names its start and its length, and not its end, which may not fit in an Int.
 - A long run of sets is made on a draft, which is a value of its own. The vector that it began from
   doesn't see them, and finishing gives a vector that does.
+- The integers that have a total are Ints. A vector of another integer type is mapped to Int first.
+- A total is refused only if the exact sum doesn't fit in an Int. A running sum that wouldn't fit
+  along the way doesn't matter, so neither the values' order nor the background changes the answer.
+- A background that no position holds is never the lowest or the highest.
 
 The owner has decided these five:
 - **Mapping and combining always try the function on the backgrounds,** even if no position holds
