@@ -8,7 +8,7 @@ must only panic explicitly
 
 import ./real
 
-part writes
+part summaries, writes
 
 pub type Real = real.Real
 
@@ -47,6 +47,7 @@ pub type Problem =
   | too_long
   | different_sizes(left: Int, right: Int)
   | bad_paste(start: Int, length: Int, size: Int)  // Its end may not fit in an Int.
+  | total_overflow
 
 Problem is Shown {
   fn text(self) -> Text {
@@ -59,6 +60,7 @@ Problem is Shown {
       :different_sizes(left, right) => "vectors of sizes {left} and {right} can't be combined"
       :bad_paste(start, length, size) =>
         "a vector of size {length} doesn't fit at position {start} in one of size {size}"
+      :total_overflow => "the vector's total doesn't fit in an Int"
     }
   }
 }

@@ -10,6 +10,9 @@ fn Sample.vector(self) -> Vector<Int> { Vector<Int>.from_list(@values(), @backgr
 // The numbers from 1 to size, all of them stored.
 fn counting(size: Int) -> Vector<Int> { Vector.from_list(List.filled_by(size, i => i + 1), 0) }
 
+// Its values are 5, 9, 5, 5, 2, 5.
+fn mostly_fives() -> Vector<Int> { Vector.from_list([5, 9, 5, 5, 2, 5], 5) }
+
 // Checks everything that a caller can read from a vector against a full list.
 fn expect_holds(vector: Vector<Int>, values: [Int], background: Int) {
   expect vector.size == values.size and vector.background == background
@@ -109,6 +112,7 @@ test "problems say what was wrong" {
   expect "{Problem.different_sizes(2, 3)}" == "vectors of sizes 2 and 3 can't be combined"
   expect "{Problem.bad_paste(4, 3, 6)}"
     == "a vector of size 3 doesn't fit at position 4 in one of size 6"
+  expect "{Problem.total_overflow}" == "the vector's total doesn't fit in an Int"
 }
 
 test "every slice agrees with the list's, and any other range is refused" (sample: Sample) {

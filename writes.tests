@@ -1,6 +1,3 @@
-// Its values are 5, 9, 5, 5, 2, 5.
-fn mostly_fives() -> Vector<Int> { Vector.from_list([5, 9, 5, 5, 2, 5], 5) }
-
 test "set adds, replaces and removes an entry, and leaves a copy alone" {
   var vector = mostly_fives()
   kept = vector
