@@ -46,3 +46,43 @@ pub fn Vector.total<T: Key + Copy + Owned + Integer>(self) -> Int fails Problem 
 
   Int.of(sum) else fail :total_overflow
 }
+
+// Returns the first position that holds the lowest value, and that value, or none if the vector is
+// empty.
+pub fn Vector.lowest<T: Key + Copy + Owned + Ordered>(self) -> (Int, T)? {
+  @first_best((a, b) => a < b)
+}
+
+// Returns the first position that holds the highest value, and that value, or none if the vector is
+// empty.
+pub fn Vector.highest<T: Key + Copy + Owned + Ordered>(self) -> (Int, T)? {
+  @first_best((a, b) => a > b)
+}
+
+// Finds the first position whose value no other beats.
+fn Vector.first_best(self, beats: pure fn(T, T) -> Bool) -> (Int, T)? {
+  if @size == 0 { return none }
+  if @entries.is_empty() { return (0, @background) }
+
+  var best = 0
+  for i in 1..@entries.size {
+    if beats(@entries[i].value, @entries[best].value) { best = i }
+  }
+
+  // The background only counts if some position holds it. No entry equals it, so they can't tie.
+  entry = @entries[best]
+  if @entries.size < @size and beats(@background, entry.value) {
+    (@first_gap(), @background)
+  } else {
+    (entry.position, entry.value)
+  }
+}
+
+// Returns the first position that isn't stored, or the size if they all are.
+fn Vector.first_gap(self) -> Int {
+  for i, entry in @entries {
+    if entry.position != i { return i }
+  }
+
+  @entries.size
+}

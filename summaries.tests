@@ -53,3 +53,69 @@ test "other integer types have a total too, which is an Int" {
   expect Vector<Digit>.new(3, 2, [(0, 1)]).total() == 5
   expect Vector.new(each(1, largest), u64.max_value()).total() fails :total_overflow
 }
+
+test "the lowest and the highest come with their positions, and the vector stays as it was" {
+  vector = mostly_fives()
+  expect vector.lowest() == (4, 2) and vector.highest() == (1, 9) and vector.total() == 31
+  expect vector == mostly_fives()
+}
+
+test "a tie goes to the first position" {
+  expect with_ties().lowest() == (2, -3) and with_ties().highest() == (1, 7)
+  expect Vector.new(3, 4).lowest() == (0, 4) and Vector.new(3, 4).highest() == (0, 4)
+  expect Vector.from_list([9, 8, 5, 7, 5], 5).lowest() == (2, 5)
+}
+
+test "a background that no position holds is neither the lowest nor the highest" {
+  full = Vector.from_list([3, 1, 2], each(0, 9))
+  expect full.lowest() == (1, 1) and full.highest() == (0, 3)
+  expect Vector.new(0, 5).lowest() is none and Vector.new(0, 5).highest() is none
+}
+
+test "the answers follow a set" {
+  var vector = mostly_fives()
+  vector.set(4, 11)
+  expect vector.total() == 40 and vector.lowest() == (0, 5) and vector.highest() == (4, 11)
+}
+
+test "a slice answers with its own positions" {
+  piece = mostly_fives().slice(3, 6)
+  expect piece.total() == 12 and piece.lowest() == (1, 2)
+}
+
+test "text has a lowest and a highest" {
+  letters = Vector<Text>.new(4, "m", [(0, "z"), (3, "b")])
+  expect letters.lowest() == (3, "b") and letters.highest() == (0, "z")
+}
+
+test "counted visits have a total and a busiest page" {
+  var visits = Vector.new(1000, 0)
+  visits.accumulate([(42, 1), (7, 1), (42, 3), (900, 1), (7, 2)], (count, more) => count + more)
+  expect visits.total() == 8 and visits.highest() == (42, 4)
+}
+
+test "the longest vector is searched without stepping through it" {
+  vector = Vector.new(largest, smallest, [(0, 1), (1, 2), (largest - 1, largest)])
+  expect vector.lowest() == (2, smallest) and vector.highest() == (largest - 1, largest)
+}
+
+// Where a full list first has a value, if there is one.
+fn first_pair<T: Equal + Copy + Owned>(values: [T], wanted: T?) -> (Int, T)? {
+  value = try wanted
+  (try values.find(value), value)
+}
+
+fn expect_extremes<T: Key + Copy + Owned + Ordered>(values: [T], background: T) {
+  vector = Vector.from_list(values, background)
+  expect vector.lowest() == first_pair(values, values.min())
+  expect vector.highest() == first_pair(values, values.max())
+}
+
+test "all three answers agree with the full list's" (sample: Sample) {
+  values = sample.values().first_items(each(2, 4, largest))
+  background = Int(sample.background)
+  expect Vector.from_list(values, background).total() == values.sum()
+  expect_extremes(values, background)
+  expect_extremes(values.map(n => "x".repeat(n)), "x".repeat(background))
+  expect_extremes(values.map(n => (n % 2, -n)), (background % 2, -background))
+}

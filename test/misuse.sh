@@ -36,4 +36,11 @@ expect_report effect-not-allowed "$accumulate a + b + Random.below(9)); _ = v.ge
 expect_report unmet-trait '_ = Vector.new(3, 0.0)'
 expect_report unmet-trait "$vector; _ = v.map(a => F64(a))"
 
+# Only integers have a total, and only values with an order have a lowest and a highest. A Real has
+# none, since its bits don't sort as its float does.
+expect_report 'check: passed' '_ = Vector<u8>.new(3, 1).total(); _ = Vector.new(3, true).lowest()'
+for call in total lowest highest; do
+  expect_report unmet-trait "_ = Vector.new(3, sparse.Real(1.0)).$call()"
+done
+
 exit $status
