@@ -56,6 +56,7 @@ ignores_length 'v.map(x => x + 1).stored_count() == 2'
 ignores_length 'v.combine(v, max) == v'
 ignores_length 'v.combine_absorbing(v, 0, min) == v and v.combine_absorbing(v, 9, max) == v'
 ignores_length 'v.rebase() == v'
+ignores_length 'v.total() == 5 and v.lowest() == (1, 0) and v.highest() == (900, 3)'
 ignores_length '(v.map(x => share_of(6, x)).size catch _ { -1 }) == -1'
 ignores_length '(v.combine(v, share_of).size catch _ { -1 }) == -1'
 ignores_length 'texts = v.map(x => "{x}"); texts.concat(texts).rebase().slice(1, n).count("3") == 1'
@@ -96,6 +97,8 @@ is_linear 'v.map(x => x + 1).stored_count() == n'
 is_linear 'v.combine(v, max).stored_count() == n'
 is_linear 'v.rebase().stored_count() == n - 1'
 is_linear 'v.map(x => x.zero_pad(5)).rebase().stored_count() == n - 1'
+is_linear 'v.total() == n * (n + 1) / 2 and v.lowest() == (0, 1) and v.highest() == (n - 1, n)'
+is_linear 'v.concat(few).lowest() == (n, 0)'
 
 is_n_log_n 'Vector.new(n, 0, List.filled_by(n, i => (i * 7919 % n, 1))).stored_count() == n'
 is_n_log_n 'v.gather(List.filled_by(n, i => i * 7919 % n)).stored_count() == n'
@@ -139,6 +142,8 @@ pays_for_background_once 'evens.gather(List.filled_by(2 * n, p => p)) == evens'
 pays_for_background_once 'evens.concat(odds).stored_count() == 2 * n'
 pays_for_background_once 'Vector.from_list(small.to_list(), big).concat(small).size == 4 * n'
 pays_for_background_once 'evens.rebase() == evens'
+pays_for_background_once 'evens.highest() == (2 * n - 2, [n - 1].list())'
+pays_for_background_once 'evens.slice(2, 2 * n).lowest() == (1, big)'
 pays_for_background_once 'evens.map(x => x.size).stored_count() == n'
 pays_for_background_once 'evens.combine(odds, (a, b) => a.size - b.size).stored_count() == 2 * n'
 pays_for_background_once 'evens.combine(odds, (a, b) => share_of(n, a.size - b.size)).size == 2 * n'

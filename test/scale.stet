@@ -20,9 +20,14 @@ fn share_of(total: Int, parts: Int) -> Int { total.checked_div(parts) else fail 
 
 // Times an operation, and checks how many entries its result has.
 fn measure<E: Copy>(operation: Str, expected: Int, run: fn() -> Vector<Int> fails E) {
+  measure_answer(operation, expected, () => run().stored_count())
+}
+
+// Times an operation, and checks the number that it gives.
+fn measure_answer<E: Copy>(operation: Str, expected: Int, run: fn() -> Int fails E) {
   start = Clock.monotonic()
   limits = tasks.Limits { cpu: :total(cpu_limit) }
-  actual = tasks.isolated(limits: limits, () => run().stored_count())
+  actual = tasks.isolated(limits: limits, () => run())
   Console.print("{operation}: {(Clock.monotonic() - start).micros()} us")
   if actual != expected { fail WrongAnswer { operation, expected, actual } }
 }
@@ -63,6 +68,8 @@ fn checked(take actual: Vector<Int>, expected: Vector<Int>) -> Vector<Int> {
   actual
 }
 
+fn position_in(answer: (Int, Int)?) -> Int { (answer else fail WrongValues {}).0 }
+
 fn main() {
   // 7919 is prime, so this has each multiple of the gap once, out of order.
   positions = List.filled_by(stored, i => i * 7919 % stored * gap)
@@ -90,6 +97,12 @@ fn main() {
   measure("combine, backgrounds rejected", 0, () => full.combine(full, share_of))
   measure("rebase, same background", stored, () => left.rebase())
   measure("rebase, all values differ", stored - 1, () => full.rebase())
+  measure_answer("total", stored * (stored + 1) / 2, () => left.total())
+  measure_answer("highest", size - gap, () => position_in(left.highest()))
+
+  // The background's first position comes after all of the entries.
+  packed = full.concat(few.slice(1, size))
+  measure_answer("lowest", stored, () => position_in(packed.lowest()))
 
   // Each of these falls between two of left's entries.
   between = positions.map(position => (position + 1, 1))
