@@ -149,3 +149,21 @@ pub fn writing_leaves_no_trace(edit vector: Vector<Int>, write: Write) -> Bool {
   proof sparse.equality_goes_by_values(vector, built)
   vector == built
 }
+
+// total's own claim widens each value as its code does. This one adds up the values themselves.
+pub fn total_is_exact(vector: Vector<Int>) -> Int {
+  spec exact = range_list(0, vector.size).sum(p => vector.at(p))
+  claim succeeds == (Int.min_value() <= exact <= Int.max_value())
+  claim if succeeds { result == exact }
+
+  vector.total()
+}
+
+// Whatever a vector holds, each question comes back with an answer or a refusal.
+pub fn asking_never_crashes(numbers: Vector<Int>, wide: Vector<u64>, texts: Vector<Text>) {
+  claim never panics
+  claim terminates
+
+  _ = (numbers.lowest(), numbers.highest(), texts.lowest(), texts.highest())
+  _ = (numbers.total(), wide.total())
+}

@@ -3,7 +3,10 @@
 part of sparse
 
 // The values that have a total: integers of up to 64 bits, and ranges of them such as Size.
-trait Integer { widened(self) -> i128 uses nothing }
+trait Integer {
+  widened(self) -> i128 uses nothing
+    claim Int.min_value() <= result <= u64.max_value()
+}
 
 pub Int is Integer {
   fn widened(self) -> i128 { self }
@@ -40,39 +43,82 @@ pub u8 is Integer {
 // Returns the sum of all the values. Only the answer has to fit in an Int, and not the sums along
 // the way.
 pub fn Vector.total<T: Key + Copy + Owned + Integer>(self) -> Int fails Problem {
-  // There are fewer than 2^63 values, and none reaches 2^64, so an i128 holds any sum of them.
-  var sum = @background.widened() * (@size - @entries.size)
-  for entry in @entries { sum += entry.value.widened() }
+  spec exact = range_list(0, @size).sum(p => @at(p).widened())
+  claim if Int.min_value() <= exact <= Int.max_value() {
+    succeeds and result == exact
+  } else {
+    fails :total_overflow
+  }
 
+  // There are fewer than 2^63 values, and none reaches 2^64, so an i128 holds any sum of them.
+  gaps = @count(@background)
+  proof mul_monotonic(-u64.max_value(), @background.widened(), gaps)
+  proof mul_monotonic(@background.widened(), u64.max_value(), gaps)
+
+  var sum = @background.widened() * gaps
+  for i, entry in @entries {
+    invariant sum == @background.widened() * gaps + @entries[..i].sum(seen => seen.value.widened())
+    invariant -(gaps + i) * u64.max_value() <= sum <= (gaps + i) * u64.max_value()
+
+    sum += entry.value.widened()
+  }
+
+  proof total_below(self, @size)
   Int.of(sum) else fail :total_overflow
 }
 
 // Returns the first position that holds the lowest value, and that value, or none if the vector is
 // empty.
 pub fn Vector.lowest<T: Key + Copy + Owned + Ordered>(self) -> (Int, T)? {
-  @first_best((a, b) => a < b)
+  claim (result is none) == (@size == 0)
+  claim if result is some((position, value)) {
+    0 <= position < @size
+      and value == @at(position)
+      and (every p in 0..@size { value <= @at(p) })
+      and every p in 0..position { @at(p) != value }
+  }
+
+  @first_best(:lowest)
 }
 
 // Returns the first position that holds the highest value, and that value, or none if the vector is
 // empty.
 pub fn Vector.highest<T: Key + Copy + Owned + Ordered>(self) -> (Int, T)? {
-  @first_best((a, b) => a > b)
+  claim (result is none) == (@size == 0)
+  claim if result is some((position, value)) {
+    0 <= position < @size
+      and value == @at(position)
+      and (every p in 0..@size { value >= @at(p) })
+      and every p in 0..position { @at(p) != value }
+  }
+
+  @first_best(:highest)
 }
 
-// Finds the first position whose value no other beats.
-fn Vector.first_best(self, beats: pure fn(T, T) -> Bool) -> (Int, T)? {
+type Goal = lowest | highest
+
+fn Goal.prefers<T: Ordered>(self, a: T, b: T) -> Bool {
+  if self is :lowest { a < b } else { a > b }
+}
+
+fn Vector.first_best<T: Key + Copy + Owned + Ordered>(self, goal: Goal) -> (Int, T)? {
   if @size == 0 { return none }
   if @entries.is_empty() { return (0, @background) }
 
   var best = 0
   for i in 1..@entries.size {
-    if beats(@entries[i].value, @entries[best].value) { best = i }
+    invariant 0 <= best < i
+    invariant every j in 0..i { not goal.prefers(@entries[j].value, @entries[best].value) }
+    invariant every j in 0..best { goal.prefers(@entries[best].value, @entries[j].value) }
+
+    if goal.prefers(@entries[i].value, @entries[best].value) { best = i }
   }
 
   // The background only counts if some position holds it. No entry equals it, so they can't tie.
   entry = @entries[best]
-  if @entries.size < @size and beats(@background, entry.value) {
-    (@first_gap(), @background)
+  gap = @first_gap()
+  if gap < @size and goal.prefers(@background, entry.value) {
+    (gap, @background)
   } else {
     (entry.position, entry.value)
   }
@@ -80,9 +126,29 @@ fn Vector.first_best(self, beats: pure fn(T, T) -> Bool) -> (Int, T)? {
 
 // Returns the first position that isn't stored, or the size if they all are.
 fn Vector.first_gap(self) -> Int {
+  claim 0 <= result <= @entries.size and @at(result) == @background
+  claim every p in 0..result { @at(p) != @background }
+
   for i, entry in @entries {
+    invariant every j in 0..i { @entries[j].position == j }
+
     if entry.position != i { return i }
   }
 
   @entries.size
+}
+
+// Adding up the entries and the gaps gives the same answer as adding up the full list, up to any
+// position.
+proof fn total_below<T: Key + Copy + Owned + Integer>(vector: Vector<T>, end: Int) {
+  require 0 <= end <= vector.size
+
+  spec below = vector.entries.find_where(entry => entry.position >= end) else vector.entries.size
+  claim range_list(0, end).sum(p => vector.at(p).widened())
+    == vector.background.widened() * (end - below)
+      + vector.entries[..below].sum(entry => entry.value.widened())
+
+  decreases end
+
+  if end > 0 { total_below(vector, end - 1) }
 }
