@@ -36,6 +36,8 @@ passed in.
 | `size`, `background`, `stored_count()` | What their names say | 1 |
 | `get(position)` | The value, or none outside the vector | log n |
 | `count(value)` | How many positions hold the value | n |
+| `total()` | The sum of a vector of integers, as an Int. It's 0 if the vector is empty | n |
+| `lowest()`, `highest()` | That value's first `(position, value)` pair, or none if the vector is empty | n |
 | `pairs()` | The stored `(position, value)` pairs, in ascending order | n |
 | `to_list()` | The full list | size |
 | `slice(start, end)` | The positions from start up to but not including end | log n, plus the result |
@@ -51,8 +53,15 @@ at each entry. The exception is an absorbing value that's neither side's backgro
 compared with both values before each call of `f`.
 
 A call fails with a `Problem` for a negative size, a position or range outside the vector, a
-position that's given twice to `new`, two sizes that differ, a joined size that doesn't fit in an
-Int, or a paste that doesn't lie wholly inside. `==` compares both the values and the backgrounds.
+position that's given twice to `new`, two sizes that differ, a joined size or a total that doesn't
+fit in an Int, or a paste that doesn't lie wholly inside. `==` compares both the values and the
+backgrounds.
+
+**The total, the lowest and the highest** cover every position, so the background counts wherever a
+position holds it. `total` takes any integer type of up to 64 bits. It's exact, and fails with
+`total_overflow` only if the answer itself doesn't fit, whatever a running sum would have done.
+`lowest` and `highest` take any values that have `<`, and a tie goes to the first position. A vector
+of `Real` has none of the three.
 
 **Backgrounds.** `slice` and `gather` keep the background. `concat` keeps whichever of the two leaves
 less to store, or the first on a tie. The other one has to be written out, so joining two huge
@@ -109,6 +118,10 @@ fn main() {
 
   visits = draft.finish()
   Console.print("{visits.pairs()}")  // [(7, 3), (42, 4), (900, 1)]
+  Console.print("Visits in all: {visits.total()}")  // 8
+  if visits.highest() is some((page, count)) {
+    Console.print("Busiest page: {page}, with {count} visits")  // 42, with 4 visits
+  }
 }
 ```
 
@@ -164,6 +177,9 @@ failures (proved.stet). The code is the same for other types.
 - A vector that has been written to equals one built directly with the same values and background.
 - `accumulate` leaves the values that a plain loop would, or fails as that loop first would. It
   doesn't call your function for a list that's refused.
+- `total` is the full list's exact sum, and is refused exactly when that doesn't fit in an Int.
+- `lowest` and `highest` give the full list's lowest or highest value, at the first position that
+  holds it. They give none exactly when the vector is empty. Like `total`, they never panic.
 - A `Real` gives back the float that it was given. Two are equal exactly when their floats have the
   same bits, or are both NaN.
 - No index or sum in the package panics. Your function still can, and memory can still run out.
@@ -171,14 +187,15 @@ failures (proved.stet). The code is the same for other types.
 ## What's only tested
 - Which of two new backgrounds wins a tie in `rebase`. This is compared with full lists.
 - That `accumulate` makes no calls of your function beyond those that the loop would make.
-- Vectors of Text, Reals, optionals and variants, amounts that aren't Ints, and the wording of a
-  `Problem`.
-- That the compiler refuses a function with effects, and a vector of plain floats (test/misuse.sh).
+- Vectors of Text, Reals, optionals and variants, totals of other integer types, amounts that aren't
+  Ints, and the wording of a `Problem`.
+- That the compiler refuses a function with effects, a vector of plain floats, and the total, lowest
+  or highest of Reals (test/misuse.sh).
 - The costs in the table, including that only the sparser side is visited. test/growth.sh counts
   each call's work and memory at two sizes, with small and large backgrounds, and limits how much
   they grow.
 - Real time. test/scale.stet runs each operation on a million entries, mostly in vectors of size
-  10^18, and fails if one takes 10 s. Each took 3 to 25 ms on the author's machine, except for
+  10^18, and fails if one takes 10 s. Each took 2 to 25 ms on the author's machine, except for
   building from shuffled pairs (55 ms), rebasing a million different values (85 ms), combining when
   the backgrounds are rejected (100 ms) and gathering at a million scattered positions (110 ms).
   Counting a million events into an empty vector took 0.1 s, by a draft or by a list. A million

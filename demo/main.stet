@@ -42,5 +42,10 @@ fn main() {
     draft.set(product, count + 1)
   }
 
-  show("Visits", draft.finish())
+  visits = draft.finish()
+  show("Visits", visits)
+  Console.print("Visits in all: {visits.total()}")
+  if visits.highest() is some((page, count)) {
+    Console.print("Busiest page: {page}, with {count} visits")
+  }
 }

@@ -12,5 +12,7 @@ test "the demo prices a billion products" {
     "Shelf, rebased: 200 except [(0, 450), (3, 500)]",
     "Value of the shelf's stock: 0 except [(1, 2400), (4, 600)]",
     "Visits: 0 except [(7, 3), (42, 4), (900, 1)]",
+    "Visits in all: 8",
+    "Busiest page: 42, with 4 visits",
   ]
 }
