@@ -643,6 +643,8 @@ fn Vector.put_vector(edit self, offset: Int, source: Vector<T>) {
 
     // The prover can find these too, but that adds half a minute to an importer's release.
     invariant @size == old @size and @background == old @background and @ends_before(offset + done)
+
+    // Nothing before the offset changes. This too is kept for the sake of importers.
     invariant every p in 0..offset { @at(p) == (old self).at(p) }
 
     if fills_gaps {

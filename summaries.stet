@@ -107,8 +107,9 @@ fn Vector.first_best<T: Key + Copy + Owned + Ordered>(self, goal: Goal) -> (Int,
 
   var best = 0
   for i in 1..@entries.size {
-    invariant 0 <= best < i
     invariant every j in 0..i { not goal.prefers(@entries[j].value, @entries[best].value) }
+
+    // Every earlier entry is strictly worse, which is why a tie goes to the first.
     invariant every j in 0..best { goal.prefers(@entries[best].value, @entries[j].value) }
 
     if goal.prefers(@entries[i].value, @entries[best].value) { best = i }
@@ -130,8 +131,6 @@ fn Vector.first_gap(self) -> Int {
   claim every p in 0..result { @at(p) != @background }
 
   for i, entry in @entries {
-    invariant every j in 0..i { @entries[j].position == j }
-
     if entry.position != i { return i }
   }
 
