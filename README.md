@@ -154,35 +154,54 @@ the number of positions that have been set.
 | `draft.finish()` | A vector with the latest values. You can carry on with the draft | n + k log(n + k) |
 
 ## What's proved
-These are proved for vectors of Int, and for any function that's given as a table of its answers and
-failures (proved.stet). The code is the same for other types.
+These rules are proved for vectors of Int, and for any function of yours that answers or fails. The
+code is the same for other types.
+
+The proofs don't cover running out of memory, or a function of yours that panics, as `a + b` does on
+an overflow. Mapping and combining try your function on the backgrounds even if no position holds
+them, so they can crash where full lists wouldn't.
+
+**Every call**
+- It gives the values that it would give on full lists. For `combine_absorbing`, the value that you
+  declare has to really absorb, and nothing checks that.
+- It refuses exactly the sizes, positions and ranges that are listed under "Calls". The `Problem`
+  names what was wrong, with the right numbers. Of several repeated positions, it names the lowest.
 - No stored entry equals the background. `pairs` has exactly the positions that differ from it, in
   order, each once.
-- Every call gives the values that it would give on full lists, and refuses exactly the sizes,
-  positions and ranges that are listed above. The `Problem` names what was wrong, with the right
-  numbers. Of several repeated positions, it names the lowest.
-- `==` is true exactly when the sizes, the values and the backgrounds are the same.
-- Given sizes that match, `map` and both ways to combine fail exactly when the function fails at
-  some position, or on the background of an empty vector. You get the failure that the full list
-  would have met first. `combine_absorbing` never calls your function with the absorbing value, so a
-  failure there doesn't count.
-- If the function accepts the backgrounds, its answer is the new background. If it doesn't, the
-  result's first value is. For `combine_absorbing`, a background that absorbs wins.
+- No index or sum in the package itself panics.
+
+**Mapping and combining**
+- If the sizes match, they fail exactly when your function fails at some position, and you get the
+  first such failure. For empty vectors, they fail exactly when it fails on the backgrounds.
+- The new background is your function's answer for the old ones. If it fails on those, the result's
+  first value is the new background.
+- `combine_absorbing` never calls your function with the absorbing value. The result has that value
+  wherever either side does, and as its background if either side's background is that value.
 - Declaring a value that really absorbs changes neither the result's values nor its background.
+
+**Choosing a background**
 - `concat` keeps the more common of the two backgrounds, or the first on a tie.
 - `rebase` changes no value, picks a most common one, and never stores more than before. It changes
   the background only for a value that's strictly more common.
-- Each write, and a draft's reads and result, give the values that they would give on a full list,
-  with the same size and background. A write that's refused, or whose function fails, changes nothing.
+
+**Writes and drafts**
+- Each write changes the values as it would in a full list, and keeps the size and the background.
+  A draft's reads and its finished vector have its latest values.
+- A write that's refused, or whose function fails, changes nothing.
 - A vector that has been written to equals one built directly with the same values and background.
-- `accumulate` leaves the values that a plain loop would, or fails as that loop first would. It
+- `accumulate` leaves the values that a plain loop would, or gives that loop's first failure. It
   doesn't call your function for a list that's refused.
+
+**The total, the lowest and the highest**
 - `total` is the full list's exact sum, and is refused exactly when that doesn't fit in an Int.
 - `lowest` and `highest` give the full list's lowest or highest value, at the first position that
-  holds it. They give none exactly when the vector is empty. Like `total`, they never panic.
+  holds it. They give none exactly when the vector is empty.
+- None of the three panics.
+
+**Equality and floats**
+- Two vectors are `==` exactly when their sizes, values and backgrounds are the same.
 - A `Real` gives back the float that it was given. Two are equal exactly when their floats have the
   same bits, or are both NaN.
-- No index or sum in the package panics. Your function still can, and memory can still run out.
 
 ## What's only tested
 - Which of two new backgrounds wins a tie in `rebase`. This is compared with full lists.
