@@ -43,3 +43,69 @@ Each behaves as documented. NOTES.md records 3 to 6 as the owner's decisions.
    10^18, a fill of the longest vector, and a `concat` of two of size 10^15 with different backgrounds.
 7. **Many plain sets can take quadratic time.** 200,000 in descending order took 11 s, and 12 ms
    through a draft.
+
+## 2027-01-06, a second review, at d4d87de
+**One bug found, in speed.** I found no wrong answer beyond the documented gaps.
+
+### Bug: accumulating with a function that appends takes minutes
+This groups a million event ids by page, where two pages are busy:
+
+```stet
+import local/sparse { Vector }
+
+fn added(ids: List<Int>, id: Int) -> List<Int> { ids + [id] }
+
+fn main() {
+  events = List.filled_by(1_000_000, i => (i % 2, i))
+  var pages = Vector<List<Int>>.new(1000, [])
+  pages.accumulate(events, added)
+  Console.print("{pages.stored_count()}")
+}
+```
+
+- **The right answer** is the two lists, in a few seconds at most. The ticket for writes (0990942)
+  asks that of a list of a million pairs, and its case 3 accumulates by appending. A loop over a full
+  list with the same function, `full[p] = added(full[p], id)`, takes 17 ms.
+- **The program** took 236 s after `stet build`, which gave no warning. The values were right.
+  A million events took 47 s over 10 pages, and 0.5 s over 1,000. Appending to Text is slow too:
+  200,000 events over two pages took 2.5 s, and 3 ms in a loop.
+- README.md does say that "large values add the cost of comparing and copying them". I count this
+  anyway, since the result is only 8 MB and the full list doesn't pay that cost. Grouping in a Map
+  and then scattering takes 10 ms.
+
+### What I tried
+I used separate importers, and kept to what the first review doesn't list.
+- 27,000 random rounds against full lists, at sizes up to 4,097 with clustered entries and very
+  unequal sides. They covered building, absorbing, `concat`, accumulating, drafts copied midway,
+  pasting and `rebase`'s ties. The values were Chars, arrays, Boxes, Frozens, recursive variants, big
+  integers, dates, UUIDs and Durations. All agreed, as did 1,800 rounds run as JavaScript. Peak memory
+  was the same at a tenth of the rounds, so I saw no leak, even where functions failed.
+- Values of `()`, 64 KB arrays, nested optionals, ranged integers mapped out of their range, writes
+  of a vector's own background and pairs, and 16 tasks that each wrote to a copy of one vector.
+- Ways around the rules: editing a vector's fields, giving it JSON, generating one in a test, and an
+  accumulating function that reads the vector being written. Each is refused.
+- A million pairs in orders that are hard to sort (each under 0.2 s), and drafts kept in a Map.
+- An importer under `must not panic` that maps, combines, rebases and makes every kind of write on
+  Text, another with its own claims about its calls, and `stet prove deps`. All three prove.
+
+### For the owner to decide
+1. **Should clearing a vector give its memory back?** I kept 100 vectors that each had a million
+   entries until `fill(0, size, 0)`. They stored nothing, and the program took 1.7 GB. With each
+   replaced by `v.slice(0, v.size)`, it took 51 MB. NOTES.md's rule 7 can be read either way.
+2. **Is it all right that `catch e` doesn't compile if my function can fail with a `Problem` too?**
+   For a vector of rows, `m.combine(m, (a, b) => a.combine(b, (x, y) => x + y)) catch e { … }` is
+   refused. The same goes for `accumulate`, but not `map`. Moving the call into a function of your
+   own works, as the compiler's message says.
+3. **Should a caller's generic function be able to ask for a total?** The trait that `total` needs
+   isn't public, so a caller can't name it.
+
+### Known gaps that could hurt a user
+Each follows from what README.md says.
+
+4. **Negating floats gives another background that still prints as 0.** Take a vector of Reals with a
+   background of 0 and one entry, and map it to its negative. At size 10^7, joining the two, or
+   pasting one over the other, stores ten million entries. At 10^15, joining them stops the program.
+5. **A value that absorbs on one side only hides failures.** Dividing [0, 6, 5] by [2, 3, 0] with a
+   checked division and 0 declared absorbing gives [0, 2, 0], where `combine` fails on 5 / 0.
+6. **Even an empty or a refused scatter pays for every entry.** A thousand of either, on a vector with
+   a million entries, took about 2 s.
