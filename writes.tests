@@ -209,6 +209,63 @@ test "accumulate makes no call for a list that's empty or refused" {
   expect vector == mostly_fives()
 }
 
+data Negative { amount: Int }
+
+fn appended(list: List<Int>, amount: Int) -> List<Int> {
+  if amount < 0 { fail Negative { amount } }
+  list + [amount]
+}
+
+test "appending alters neither the background nor a copy, and a failure undoes it" {
+  var vector = Vector<List<Int>>.new(3, [1], [(1, [7])])
+  kept = vector
+  expect vector.accumulate([(1, 8), (0, 5), (1, -1), (0, -2)], appended) fails Negative {
+    amount: -1,
+  }
+
+  expect vector.to_list() == [[1], [7], [1]]
+
+  vector.accumulate([(1, 8), (0, 5), (2, 6), (0, 4)], appended)
+  expect vector.to_list() == [[1, 5, 4], [7, 8], [1, 6]] and vector.background == [1]
+  expect kept.pairs() == [(1, [7])]
+}
+
+test "a value may grow to the background, and on past it" {
+  var vector = Vector<Text>.new(2, "ab", [(0, "a"), (1, "a")])
+  vector.accumulate([(0, "b"), (1, "b"), (1, "c")], (text, more) => text + more)
+  expect vector.pairs() == [(1, "abc")]
+}
+
+// A list grows, shrinks or, once it's long, fails. So it often passes through the background.
+fn grown_or_cut(take list: List<Int>, amount: Digit) -> List<Int> {
+  if list.size > 4 { fail Negative { amount: -list.sum() } }
+  if amount == 0 { list.pop() } else { list.push(amount) }
+  list
+}
+
+test "accumulating into lists gives a plain loop's values, or its failure and no change" (
+  lengths: [Digit; 3],
+  background: Digit,
+  given: List<(Digit, Digit)>,
+) {
+  before = lengths.map(length => List.filled(length, 1))
+  usual = List.filled(background, 1)
+  pairs = given.map(((position, amount)) => (Int(position), amount))
+  var vector = Vector.from_list(before, usual), values = copy before
+  kept = vector
+
+  for (position, amount) in pairs {
+    values[position] = grown_or_cut(values[position], amount) catch problem {
+      expect vector.accumulate(pairs, grown_or_cut) fails Negative { amount: problem.amount }
+      expect vector == Vector.from_list(before, usual)
+      return
+    }
+  }
+
+  vector.accumulate(pairs, grown_or_cut)
+  expect vector == Vector.from_list(values, usual) and kept == Vector.from_list(before, usual)
+}
+
 // Most of these are inside a vector of size 8.
 type Place = Int where -1 <= it <= 9
 
