@@ -18,7 +18,8 @@ None.
    every operation answers alike for the two.
 10. No write changes the size, the background or a copy that I kept beforehand.
 11. Accumulating only calls my function with what a loop over my list would pass it, stopping at the
-    first failure. It isn't called at all if a position is out of range.
+    first failure. It isn't called at all if a position is out of range. If that loop would append
+    in place, so does accumulating.
 12. A tie for the lowest or the highest always goes to the first position.
 13. Asking for the total, the lowest or the highest never crashes, and never changes the vector.
 

@@ -142,6 +142,12 @@ of `f`. Each list pays for the n stored entries, so put many short ones through 
 `accumulate`'s amounts may be of any type. Its `f` has to be pure, and is only called as a loop over
 your list would call it, up to the first failure, which is the one that you get.
 
+**A function that appends** costs what it would in a loop over a full list, plus two copies of each
+value that it changes. So in an optimized build, `(ids, id) => ids + [id]` groups a million ids in
+well under a second. The compiler only spares the copy for a short function, so declare a longer
+one's first parameter as `take ids: List<Int>`. A function that returns `text + more` always copies
+the text, in a loop too, so write `var longer = text; longer.add(more); longer`.
+
 **A draft** holds a run of sets to one side, and merges them in when you finish. It's a value of its
 own, so the vector that it began from doesn't change until you assign the result to it. Here k is
 the number of positions that have been set.
@@ -213,6 +219,7 @@ them, so they can crash where full lists wouldn't.
 - The costs in the table, including that only the sparser side is visited. test/growth.sh counts
   each call's work and memory at two sizes, with small and large backgrounds, and limits how much
   they grow.
+- That accumulating by appending keeps up with a plain loop (test/optimized/appending.stet).
 - Real time. test/scale.stet runs each operation on a million entries, mostly in vectors of size
   10^18, and fails if one takes 10 s. Each took 2 to 25 ms on the author's machine, except for
   building from shuffled pairs (55 ms), rebasing a million different values (85 ms), combining when

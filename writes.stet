@@ -102,7 +102,13 @@ pub fn Vector.accumulate<T: Key + Copy + Owned, A: Any, E>(
     invariant made.size == i and @loop_makes<A, E>(made, pairs, f)
     invariant every p in 0..size { draft.at(p) == @at_after(made, p) }
 
-    value = f(draft.lookup(position), amount)
+    // A value that an earlier pair made is moved out, so that the function can append to it in
+    // place. The vector's own values are only lent, since a failure has to leave them as they were.
+    value = match draft.take_stored(position) {
+      some(current) => f(current, amount)
+      none => f(draft.lookup(position), amount)
+    }
+
     spec made = made + [(position, value)]
     draft.set(position, value)
   }
@@ -266,6 +272,14 @@ fn Draft.lookup(self, position: Int) -> read T {
     some(:cleared) => @base.background
     none => @base.lookup(position)
   }
+}
+
+// Moves out the value that a set has stored at a position, if there is one, and leaves the
+// background in its place.
+fn Draft.take_stored(edit self, position: Int) -> T? {
+  edit change = @changes.get(position) else return none
+  :stored(value) = replace(edit change, :cleared) else return none
+  value
 }
 
 // Copies in a range, past all the stored positions, from a vector with the same background.
