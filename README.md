@@ -219,7 +219,7 @@ them, so they can crash where full lists wouldn't.
 - The costs in the table, including that only the sparser side is visited. test/growth.sh counts
   each call's work and memory at two sizes, with small and large backgrounds, and limits how much
   they grow.
-- That accumulating by appending keeps up with a plain loop (test/optimized/appending.stet).
+- That accumulating by appending keeps up with a plain loop (speed/appending.stet).
 - Real time. test/scale.stet runs each operation on a million entries, mostly in vectors of size
   10^18, and fails if one takes 10 s. Each took 2 to 25 ms on the author's machine, except for
   building from shuffled pairs (55 ms), rebasing a million different values (85 ms), combining when
