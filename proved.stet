@@ -6,7 +6,7 @@
 //
 // A failure names the inputs that had no answer, so that passing on the wrong one would show. The
 // claims here are stated in terms of the table, and share no helper with the code.
-import ./sparse { Vector }
+import ./sparse { Integer, Vector }
 
 pub data NoAnswer { input: Int }
 pub data NoAnswerForPair { inputs: (Int, Int) }
@@ -155,6 +155,22 @@ pub fn total_is_exact(vector: Vector<Int>) -> Int {
   spec exact = range_list(0, vector.size).sum(p => vector.at(p))
   claim succeeds == (Int.min_value() <= exact <= Int.max_value())
   claim if succeeds { result == exact }
+
+  vector.total()
+}
+
+pub type Price = Decimal(2)
+
+pub Price is Integer {
+  fn as_integer(self) -> i128 { @units }
+}
+
+// So it is for a type that's declared outside the package's module, as a caller's would be.
+pub fn total_of_prices_is_exact(vector: Vector<Price>) -> Int {
+  spec exact = range_list(0, vector.size).sum(p => vector.at(p).units)
+  claim succeeds == (Int.min_value() <= exact <= Int.max_value())
+  claim if succeeds { result == exact }
+  claim never panics
 
   vector.total()
 }

@@ -26,3 +26,44 @@ test "a decimal is totaled in its smallest units" {
 test "a caller's generic function can ask for a total" {
   expect doubled_total(Vector.new(3, Cents(5))) == 30 and doubled_total(Vector.new(3, 5)) == 30
 }
+
+type Weight = distinct u64
+type Level = distinct i8
+type Tiny = Decimal(18)
+type Tip = Price where 0 <= it <= 100
+
+Weight is Integer {
+  fn as_integer(self) -> i128 { u64(self) }
+}
+
+Level is Integer {
+  fn as_integer(self) -> i128 { i8(self) }
+}
+
+Tiny is Integer {
+  fn as_integer(self) -> i128 { @units }
+}
+
+fn expect_total<T: Integer>(values: [T], background: T, exact: i128) {
+  vector = Vector.from_list(values, background)
+  match Int.of(exact) {
+    some(total) => expect vector.total() == total
+    none => expect vector.total() fails :total_overflow
+  }
+}
+
+test "any kind of integer has the full list's exact total, if that fits" (
+  signed: List<Int>,
+  unsigned: List<u64>,
+  narrow: List<i8>,
+  tips: List<Tip>,
+) {
+  usual = signed.first() else 0
+  exact = signed.sum(n => i128(n))
+  expect_total(signed.map(n => Cents(n)), Cents(usual), exact)
+  expect_total(signed.map(n => Price.units(n)), Price.units(usual), exact)
+  expect_total(signed.map(n => Tiny.units(n)), Tiny.units(usual), exact)
+  expect_total(unsigned.map(n => Weight(n)), Weight(u64.max_value()), unsigned.sum(n => i128(n)))
+  expect_total(narrow.map(n => Level(n)), Level(-128), narrow.sum(n => i128(n)))
+  expect_total<Tip>(tips, 0, tips.sum(tip => i128(tip.units)))
+}
