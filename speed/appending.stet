@@ -8,7 +8,7 @@ import tasks
 const cpu_limit = 3s
 
 data WrongValues {}
-data Negative { id: Int }
+data Rejected { id: Int }
 data Group { latest: Int, ids: List<Int> }
 
 fn with_id(ids: List<Int>, id: Int) -> List<Int> { ids + [id] }
@@ -20,7 +20,7 @@ fn with_letters(text: Text, letters: Str) -> Text {
 }
 
 fn with_checked_id(ids: List<Int>, id: Int) -> List<Int> {
-  if id < 0 { fail Negative { id } }
+  if id < 0 or ids.size > 10_000_000 { fail Rejected { id } }
   ids + [id]
 }
 
