@@ -32,7 +32,8 @@ None.
 - A refused paste names its start and its length, and not its end, which may not fit in an Int.
 - A long run of sets is made on a draft, which is a value of its own. The vector that it began from
   doesn't see them, and finishing gives a vector that does.
-- Any integer type of up to 64 bits has a total, and the total is always an Int.
+- Any integer type of up to 64 bits has a total, and the total is always an Int. A caller's own
+  integer or decimal type has one once they've declared how it counts, and none until then.
 - A total is refused only if the exact sum doesn't fit in an Int. A running sum that wouldn't fit
   along the way doesn't matter, so neither the values' order nor the background changes the answer.
 - A background that no position holds is never the lowest or the highest.

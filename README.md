@@ -63,6 +63,37 @@ position holds it. `total` takes any integer type of up to 64 bits. It's exact, 
 `lowest` and `highest` take any values that have `<`, and a tie goes to the first position. A vector
 of `Real` has none of the three.
 
+**To total a type of your own,** say once how it counts as an integer, in the module that declares
+it. The count has to fit in an Int or a u64, which your release proves. Begin the line with `pub` if
+other modules ask for the total. A generic function asks for `T: Integer`.
+
+```stet
+import local/sparse { Integer, Vector }
+
+type Cents = distinct Int
+type Price = Decimal(2)
+
+Cents is Integer {
+  fn as_integer(self) -> i128 { Int(self) }
+}
+
+// A decimal counts in its smallest units, which here are hundredths.
+Price is Integer {
+  fn as_integer(self) -> i128 { @units }
+}
+
+fn doubled_total<T: Integer>(vector: Vector<T>) -> Int { 2 * vector.total() }
+
+fn main() {
+  cents = Vector.new(3, Cents(5))
+  Console.print("{cents.total()}")  // 15
+  Console.print("{doubled_total(cents)} {doubled_total(Vector.new(3, 5))}")  // 30 30
+
+  prices = Vector<Price>.new(3, 4.99, [(1, 12.50)])
+  Console.print("{prices.total()}")  // 2248
+}
+```
+
 **Backgrounds.** `slice` and `gather` keep the background. `concat` keeps whichever of the two leaves
 less to store, or the first on a tie. The other one has to be written out, so joining two huge
 vectors with different backgrounds runs out of memory, as `to_list` of a huge vector does. `rebase`
@@ -199,7 +230,8 @@ them, so they can crash where full lists wouldn't.
   doesn't call your function for a list that's refused.
 
 **The total, the lowest and the highest**
-- `total` is the full list's exact sum, and is refused exactly when that doesn't fit in an Int.
+- `total` is the full list's exact sum, and is refused exactly when that doesn't fit in an Int. This
+  is also proved for a decimal type that's counted in its smallest units.
 - `lowest` and `highest` give the full list's lowest or highest value, at the first position that
   holds it. They give none exactly when the vector is empty.
 - None of the three panics.
@@ -219,6 +251,7 @@ them, so they can crash where full lists wouldn't.
 - The costs in the table, including that only the sparser side is visited. test/growth.sh counts
   each call's work and memory at two sizes, with small and large backgrounds, and limits how much
   they grow.
+- That the examples on this page print what their comments say (test/readme.sh).
 - That accumulating by appending keeps up with a plain loop (speed/appending.stet).
 - Real time. test/scale.stet runs each operation on a million entries, mostly in vectors of size
   10^18, and fails if one takes 10 s. Each took 2 to 25 ms on the author's machine, except for

@@ -2,48 +2,49 @@
 
 part of sparse
 
-// The values that have a total: integers of up to 64 bits, and ranges of them such as Size.
-trait Integer {
-  widened(self) -> i128 uses nothing
+// The values that have a total: integers of up to 64 bits, and ranges of them such as Size. A type
+// of your own joins them with a line like those below, which says what integer a value counts as.
+pub trait Integer: Key + Copy + Owned {
+  as_integer(self) -> i128 uses nothing
     claim Int.min_value() <= result <= u64.max_value()
 }
 
 pub Int is Integer {
-  fn widened(self) -> i128 { self }
+  fn as_integer(self) -> i128 { self }
 }
 
 pub i32 is Integer {
-  fn widened(self) -> i128 { self }
+  fn as_integer(self) -> i128 { self }
 }
 
 pub i16 is Integer {
-  fn widened(self) -> i128 { self }
+  fn as_integer(self) -> i128 { self }
 }
 
 pub i8 is Integer {
-  fn widened(self) -> i128 { self }
+  fn as_integer(self) -> i128 { self }
 }
 
 pub u64 is Integer {
-  fn widened(self) -> i128 { self }
+  fn as_integer(self) -> i128 { self }
 }
 
 pub u32 is Integer {
-  fn widened(self) -> i128 { self }
+  fn as_integer(self) -> i128 { self }
 }
 
 pub u16 is Integer {
-  fn widened(self) -> i128 { self }
+  fn as_integer(self) -> i128 { self }
 }
 
 pub u8 is Integer {
-  fn widened(self) -> i128 { self }
+  fn as_integer(self) -> i128 { self }
 }
 
 // Returns the sum of all the values. Only the answer has to fit in an Int, and not the sums along
 // the way.
-pub fn Vector.total<T: Key + Copy + Owned + Integer>(self) -> Int fails Problem {
-  spec exact = range_list(0, @size).sum(p => @at(p).widened())
+pub fn Vector.total<T: Integer>(self) -> Int fails Problem {
+  spec exact = range_list(0, @size).sum(p => @at(p).as_integer())
   claim if Int.min_value() <= exact <= Int.max_value() {
     succeeds and result == exact
   } else {
@@ -52,15 +53,16 @@ pub fn Vector.total<T: Key + Copy + Owned + Integer>(self) -> Int fails Problem 
 
   // There are fewer than 2^63 values, and none reaches 2^64, so an i128 holds any sum of them.
   gaps = @count(@background)
-  proof mul_monotonic(-u64.max_value(), @background.widened(), gaps)
-  proof mul_monotonic(@background.widened(), u64.max_value(), gaps)
+  proof mul_monotonic(-u64.max_value(), @background.as_integer(), gaps)
+  proof mul_monotonic(@background.as_integer(), u64.max_value(), gaps)
 
-  var sum = @background.widened() * gaps
+  var sum = @background.as_integer() * gaps
   for i, entry in @entries {
-    invariant sum == @background.widened() * gaps + @entries[..i].sum(seen => seen.value.widened())
+    invariant sum
+      == @background.as_integer() * gaps + @entries[..i].sum(seen => seen.value.as_integer())
     invariant -(gaps + i) * u64.max_value() <= sum <= (gaps + i) * u64.max_value()
 
-    sum += entry.value.widened()
+    sum += entry.value.as_integer()
   }
 
   proof total_below(self, @size)
@@ -139,13 +141,13 @@ fn Vector.first_gap(self) -> Int {
 
 // Adding up the entries and the gaps gives the same answer as adding up the full list, up to any
 // position.
-proof fn total_below<T: Key + Copy + Owned + Integer>(vector: Vector<T>, end: Int) {
+proof fn total_below<T: Integer>(vector: Vector<T>, end: Int) {
   require 0 <= end <= vector.size
 
   spec below = vector.entries.find_where(entry => entry.position >= end) else vector.entries.size
-  claim range_list(0, end).sum(p => vector.at(p).widened())
-    == vector.background.widened() * (end - below)
-      + vector.entries[..below].sum(entry => entry.value.widened())
+  claim range_list(0, end).sum(p => vector.at(p).as_integer())
+    == vector.background.as_integer() * (end - below)
+      + vector.entries[..below].sum(entry => entry.value.as_integer())
 
   decreases end
 

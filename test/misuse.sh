@@ -4,9 +4,10 @@ mkdir -p tmp/misuse
 trap 'rm -r tmp/misuse' EXIT
 status=0
 
-# Checks a program whose main has these lines, and expects its report to contain some text.
+# Checks a program whose main has these lines, and expects its report to contain some text. A third
+# argument has any declarations.
 expect_report() {
-  printf 'import sparse { Vector }\n\nfn main() {\n  %s\n}\n' "$2" > tmp/misuse/main.stet
+  printf 'import sparse { Vector }\n\nfn main() {\n  %s\n}\n%s\n' "$2" "$3" > tmp/misuse/main.stet
   report=$(stet check tmp/misuse/main.stet 2>&1)
   case $report in
     *"$1"*) ;;
@@ -42,5 +43,12 @@ expect_report 'check: passed' '_ = Vector<u8>.new(3, 1).total(); _ = Vector.new(
 for call in total lowest highest; do
   expect_report unmet-trait "_ = Vector.new(3, sparse.Real(1.0)).$call()"
 done
+
+# A caller can say that a type of their own counts as an integer, but not that a Real does.
+counts='is sparse.Integer { fn as_integer(self) -> i128 { 1 } }'
+expect_report 'check: passed' '_ = Vector.new(3, Cents(1)).total()' "type Cents = distinct Int
+Cents $counts"
+expect_report unmet-trait '_ = Vector.new(3, Cents(1)).total()' 'type Cents = distinct Int'
+expect_report unmet-trait '_ = Vector.new(3, sparse.Real(1.0)).total()' "sparse.Real $counts"
 
 exit $status
