@@ -8,3 +8,4 @@ test "the zeros differ, and the NaNs don't" {
 }
 
 expect "{Real(1.5)}" == "1.5"
+expect "{Real(-0.0)}" == "-0"

@@ -396,6 +396,19 @@ test "a negative zero keeps its sign beside a background of zero" {
   expect inverses.to_list() == [Real(F64.infinity()), Real(-F64.infinity())]
 }
 
+test "negating floats gives a background that prints as -0, and subtracting from 0 doesn't" {
+  vector = Vector.new(4, Real(0.0), [(3, Real(1.5))])
+  negated = vector.map(x => Real(-x.value()))
+  expect "{negated.to_list()}" == "[-0, -0, -0, -1.5]"
+
+  joined = vector.concat(negated)
+  expect "{joined.background} {joined.pairs()}"
+    == "0 [(3, 1.5), (4, -0), (5, -0), (6, -0), (7, -1.5)]"
+
+  subtracted = vector.map(x => Real(0.0 - x.value()))
+  expect "{vector.concat(subtracted).pairs()}" == "[(3, 1.5), (7, -1.5)]"
+}
+
 fn product(a: Real, b: Real) -> Real { Real(a.value() * b.value()) }
 
 test "a float zero that's declared absorbing replaces what multiplying would give" {
