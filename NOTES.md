@@ -36,6 +36,7 @@ None.
   integer or decimal type has one once they've declared how it counts, and none until then.
 - A total is refused only if the exact sum doesn't fit in an Int. A running sum that wouldn't fit
   along the way doesn't matter, so neither the values' order nor the background changes the answer.
+- A `Real` prints a negative zero as -0, and any other value as its float prints.
 - A background that no position holds is never the lowest or the highest.
 
 The owner has decided these five:

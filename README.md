@@ -115,7 +115,7 @@ If it's neither's, nothing can be skipped, and the cost is that of `combine`.
 own variants and records. Floats go in a `Real`, because their `==` would lose the sign of -0 and
 never match a background of NaN. A float's zero doesn't quite absorb under multiplication: times NaN
 or infinity it gives NaN, and times a negative number it gives -0. If you declare it absorbing you
-get 0 for those, so use `combine` where they matter. That stores each -0, though it prints as 0.
+get 0 for those, so use `combine` where they matter. That stores each -0.
 
 ```stet
 import local/sparse { Real, Vector }
@@ -124,6 +124,26 @@ fn main() {
   readings = Vector.new(1000, Real(F64.nan()), [(3, Real(20.5))])
   doubled = readings.map(reading => Real(reading.value() * 2.0))
   Console.print("{doubled.pairs()}")  // [(3, 41)]
+}
+```
+
+**Negating floats gives another background,** since the negative of 0 is -0, which prints as `-0`
+and doesn't equal 0. If you join the result to a vector whose background is 0, every background
+position of one of the two is stored. If you paste one over the other, every background position of
+the pasted one is. For long vectors, that can take all of your memory. Subtract from 0 instead,
+which leaves 0 as it is.
+
+```stet
+import local/sparse { Real, Vector }
+
+fn main() {
+  gains = Vector.new(4, Real(0.0), [(3, Real(1.5))])
+  negated = gains.map(gain => Real(-gain.value()))
+  both = gains.concat(negated)
+  Console.print("{both.pairs()}")  // [(3, 1.5), (4, -0), (5, -0), (6, -0), (7, -1.5)]
+
+  losses = gains.map(gain => Real(0.0 - gain.value()))
+  Console.print("{gains.concat(losses).pairs()}")  // [(3, 1.5), (7, -1.5)]
 }
 ```
 
@@ -245,7 +265,7 @@ them, so they can crash where full lists wouldn't.
 - Which of two new backgrounds wins a tie in `rebase`. This is compared with full lists.
 - That `accumulate` makes no calls of your function beyond those that the loop would make.
 - Vectors of Text, Reals, optionals and variants, totals of other integer types, amounts that aren't
-  Ints, and the wording of a `Problem`.
+  Ints, how a `Real` prints, and the wording of a `Problem`.
 - That the compiler refuses a function with effects, a vector of plain floats, and the total, lowest
   or highest of Reals (test/misuse.sh).
 - The costs in the table, including that only the sparser side is visited. test/growth.sh counts

@@ -7,8 +7,11 @@ pub type Real { bits: u64 }
 
 Real is Equal
 
+// An F64 prints -0 as 0, which would hide why a vector stores it.
 Real is Shown {
-  fn text(self) -> Text { "{@value()}" }
+  fn text(self) -> Text {
+    if self == Real(-0.0) { "-0" } else { "{@value()}" }
+  }
 }
 
 pub fn Real.new(value: F64) -> Real {
