@@ -48,9 +48,17 @@ passed in.
 | `combine_absorbing(other, absorbing, f)` | The same, for an `f` that has an absorbing value | n + n log(1 + m / n), if n is the side that's visited |
 | `rebase()` | The same values, with the most common one as the background | n |
 
-Large values add the cost of comparing and copying them, but a large background isn't paid for again
-at each entry. The exception is an absorbing value that's neither side's background, which is
-compared with both values before each call of `f`.
+Large values add the cost of comparing and copying them. The package doesn't pay for a large
+background again at each entry, with two exceptions:
+- **Your function pays each time that it returns one.** The background is copied, and then compared,
+  even if nothing ends up stored. Combining an 800 KB Text with 200,000 entries by `(a, _) => a`
+  takes 10 s or more, and mapping and accumulating are the same. The way round is to keep the Text
+  in a `Frozen`, as in `Vector.new(size, Frozen.of(text))`, and that call then takes a few
+  milliseconds. That works for a list of integers too. A Frozen with many separate parts, such as a
+  list of Texts, isn't copied but is still compared, so store a small stand-in for it, such as an
+  index into a list of your own.
+- An absorbing value that's neither side's background is compared with both values before each call
+  of `f`.
 
 A call fails with a `Problem` for a negative size, a position or range outside the vector, a
 position that's given twice to `new`, two sizes that differ, a joined size or a total that doesn't
@@ -272,7 +280,8 @@ them, so they can crash where full lists wouldn't.
   each call's work and memory at two sizes, with small and large backgrounds, and limits how much
   they grow.
 - That the examples on this page print what their comments say (test/readme.sh).
-- That accumulating by appending keeps up with a plain loop (speed/appending.stet).
+- That accumulating by appending keeps up with a plain loop, and that a large background in a
+  `Frozen` is cheap to return (test/speed.sh).
 - Real time. test/scale.stet runs each operation on a million entries, mostly in vectors of size
   10^18, and fails if one takes 10 s. Each took 2 to 25 ms on the author's machine, except for
   building from shuffled pairs (55 ms), rebasing a million different values (85 ms), combining when

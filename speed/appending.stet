@@ -1,13 +1,8 @@
 // Accumulates with functions that append. Only an optimized build appends in place, even in a plain
 // loop.
 import sparse { Vector }
-import tasks
+import ./timing { check }
 
-// Each run takes under a tenth of this. One that copied its values at each step would take many
-// times as long.
-const cpu_limit = 3s
-
-data WrongValues {}
 data Rejected { id: Int }
 data Group { latest: Int, ids: List<Int> }
 
@@ -25,14 +20,6 @@ fn with_checked_id(ids: List<Int>, id: Int) -> List<Int> {
 }
 
 fn with_member(group: Group, id: Int) -> Group { Group { latest: id, ids: group.ids + [id] } }
-
-// Times a run, which returns whether its values were right.
-fn check<E: Copy>(title: Str, run: fn() -> Bool fails E) {
-  start = Clock.monotonic()
-  is_right = tasks.isolated(limits: tasks.Limits { cpu: :total(cpu_limit) }, () => run())
-  Console.print("{title}: {(Clock.monotonic() - start).micros()} us")
-  if not is_right { fail WrongValues {} }
-}
 
 fn groups_a_million_ids() -> Bool {
   var groups = Vector<List<Int>>.new(1000, [])

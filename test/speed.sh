@@ -5,7 +5,7 @@ set -e
 mkdir -p tmp/speed
 trap 'rm -r tmp/speed' EXIT
 
-for program in speed/*.stet; do
+for program in $(grep -l '^fn main' speed/*.stet); do
   stet build "$program" -o tmp/speed/program
   tmp/speed/program
 done
