@@ -1,0 +1,128 @@
+// A vector's memory depends on what it stores now, and not on what it once stored.
+import runtime
+import sparse { Vector }
+import tasks
+
+// How many bytes are still in use once a vector has been made.
+fn bytes_held<T: Key + Copy + Owned, E: Copy>(make: fn() -> Vector<T> fails E) -> Int {
+  (bytes, _) = tasks.isolated(limits: tasks.Limits { memory: 1 << 30 }, () => {
+    before = memory_left()
+    vector = make()
+    (before - memory_left(), vector)
+  })
+
+  bytes
+}
+
+fn memory_left() -> Int {
+  runtime.read(:memory_left) else panic("the task has a limit")
+}
+
+fn expect_compact<T: Key + Copy + Owned, E: Copy>(write: fn() -> Vector<T> fails E) {
+  written = write()
+  direct = bytes_held(() => Vector.new(written.size, written.background, written.pairs()))
+  expect bytes_held(write) <= 4 * direct + 4096
+}
+
+const size = 4096
+
+type Way = set_upward | set_downward | drafted | scatter | accumulate | fill | paste
+
+fn Way.write<T: Key + Copy + Owned>(self, edit vector: Vector<T>, start: Int, end: Int, value: T) {
+  pairs = List.filled_by(end - start, i => (start + i, value))
+  match self {
+    :set_upward => for position in start..end { vector.set(position, value) }
+    :set_downward => for position in reverse start..end { vector.set(position, value) }
+    :drafted => {
+      var draft = vector.draft()
+      for position in start..end { draft.set(position, value) }
+      vector = draft.finish()
+    }
+    :scatter => vector.scatter(pairs)
+    :accumulate => vector.accumulate(pairs, (_, amount) => amount)
+    :fill => vector.fill(start, end, value)
+    :paste => vector.paste(start, Vector.new(end - start, value))
+  }
+}
+
+// A write covers all but the two ends, whose lengths are of every magnitude.
+type Magnitude = Int where 0 <= it <= 11
+data Write { way: Way, before: Magnitude, after: Magnitude, is_clearing: Bool }
+
+fn after_writes(writes: [Write]) -> Vector<Int> {
+  var vector = Vector.from_list(List.filled(size, 1), 0)
+  for Write { way, before, after, is_clearing } in writes {
+    value = if is_clearing { 0 } else { 2 }
+    way.write(edit vector, (1 << before) - 1, size + 1 - (1 << after), value)
+  }
+
+  vector
+}
+
+test "every way of clearing gives the memory back" {
+  write = Write { way: each(Way.all), before: each(0, 4, 8), after: each(0, 4), is_clearing: true }
+  expect_compact(() => after_writes([write]))
+}
+
+test "after any series of writes, a vector holds little more than one built directly" (
+  writes: [Write; 3],
+) {
+  for count in 1..=3 { expect_compact(() => after_writes(writes[..count])) }
+}
+
+fn cut_short(take list: List<Int>) -> List<Int> {
+  list.truncate(1)
+  list
+}
+
+test "nor does a value keep the room that it once needed" {
+  way = each(Way.all)
+  position = each(0, 1)
+  expect_compact(() => {
+    var vector = Vector<List<Int>>.new(2, [], [(0, List.filled(size, 7))])
+    way.write(edit vector, position, position + 1, [7])
+    vector.set(1 - position, cut_short(List.filled(size, 7)))
+    vector
+  })
+}
+
+test "nor does one that was cut short in a draft, or by accumulating" {
+  expect_compact(() => {
+    var draft = Vector<List<Int>>.new(3, [], [(0, List.filled(size, 7))]).draft()
+    draft.set(1, cut_short(List.filled(size, 7)))
+    var vector = draft.finish()
+    vector.accumulate([(2, size), (0, 0), (2, 0)], (list, more) => {
+      if more > 0 { list + List.filled(more, 7) } else { cut_short(list) }
+    })
+
+    vector
+  })
+}
+
+fn steps_so_far() -> Int { runtime.read(:test_steps) else panic("this is a test") }
+
+// Giving memory back mustn't make any count of entries one at which each removal copies them all.
+test "adding and removing the last few entries is cheap, however many there are" {
+  few = each(1, 3)
+  var vector = Vector.new(size + few, 0)
+  for count in 0..size {
+    before = steps_so_far()
+    for _ in 0..8 {
+      for position in count..count + few { vector.set(position, 1) }
+      for position in reverse count..count + few { vector.set(position, 0) }
+    }
+
+    // A set takes about 50 steps, and copying an entry takes one. The entries may grow once.
+    expect steps_so_far() - before <= 16 * few * 150 + 2 * count
+    vector.set(count, 1)
+  }
+}
+
+// Nor may a vector remember its past, in a way that `==` or a hash would have to ignore.
+test "a vector that's been cleared is the same key, or row, as one built directly" {
+  write = Write { way: each(Way.all), before: 4, after: 0, is_clearing: true }
+  cleared = after_writes([write])
+  direct = Vector.new(size, 0, cleared.pairs())
+  expect Set.of([direct]).has(cleared)
+  expect Vector.new(2, direct, [(1, cleared)]).stored_count() == 0
+}
