@@ -1,7 +1,16 @@
 # Notes
 
 ## Open questions about the spec
-None.
+**Is it all right that adding and removing one entry is slow at a few exact counts?** The ticket on
+kept memory asks that such a run stay as quick as it was. It does, unless the count of entries keeps
+crossing one of the marks 43, 86, 172, … 704,512, 1,409,024 and so on, where the memory is given
+back. There each round copies the entries, which takes about 2 ms at 704,512. A draft avoids it.
+
+A List can't tell its capacity, and each of the other ways changes more of what works today:
+- A vector could remember its peak, in a field that `==` ignores. That's as quick at every count,
+  but a vector could no longer be a Map's key, or a value in another vector.
+- The entries could be kept in segments that double in length. A trial had no slow counts, but
+  gathering was two to eight times slower, and pasting two to three times.
 
 ## Rules that must always hold
 1. Every operation, and any series of writes, gives me exactly the values that it would give on full
@@ -12,7 +21,8 @@ None.
    side, even if it's the denser one. Either way I get the same answer.
 5. Rebasing changes no value, picks the most common one, and keeps my background on a tie.
 6. A position, range, paste or size that doesn't fit is refused, and never clamped or ignored.
-7. Work and memory depend on what the inputs and the result store, and not on their length.
+7. Work and memory depend on what the inputs and the result store, and not on their length. A
+   vector's memory depends on what it stores now, and not on what it once stored.
 8. A write that's refused, or whose function fails, changes nothing at all.
 9. A vector that I've written to equals one built directly with the same values and background, and
    every operation answers alike for the two.
@@ -29,6 +39,7 @@ None.
 - If several things are wrong when a vector is built, a negative size is reported before any
   exception, then the first position in the caller's list that's out of range, and then the lowest
   one that's repeated.
+- A vector can be a Map's key, or a value in another vector.
 - A refused paste names its start and its length, and not its end, which may not fit in an Int.
 - A long run of sets is made on a draft, which is a value of its own. The vector that it began from
   doesn't see them, and finishing gives a vector that does.

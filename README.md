@@ -196,6 +196,12 @@ fn main() {
 background, or pasting a huge vector with another background, runs out of memory and stops the
 program.
 
+**Clearing gives memory back.** After any write, a vector holds at most about four times the memory
+of one built directly, plus room for a few dozen entries. Its entries are copied to a smaller block
+whenever their count falls below one of the marks 43, 86, 172 and so on, each twice the last. So a
+run of sets that keeps crossing the same mark pays for all n entries each time, even at the end of
+the vector, where it otherwise pays only log n. Sets in a draft never do.
+
 **A list** may be in any order. Its first position that's out of range is refused, before any call
 of `f`. Each list pays for the n stored entries, so put many short ones through a draft instead.
 `accumulate`'s amounts may be of any type. Its `f` has to be pure, and is only called as a loop over
@@ -280,6 +286,7 @@ them, so they can crash where full lists wouldn't.
   each call's work and memory at two sizes, with small and large backgrounds, and limits how much
   they grow.
 - That the examples on this page print what their comments say (test/readme.sh).
+- The memory that a vector holds after writes (test/memory.tests, and at full size test/speed.sh).
 - That accumulating by appending keeps up with a plain loop, and that a large background in a
   `Frozen` is cheap to return (test/speed.sh).
 - Real time. test/scale.stet runs each operation on a million entries, mostly in vectors of size

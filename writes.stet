@@ -20,7 +20,10 @@ pub fn Vector.set(edit self, position: Int, take value: T) fails Problem {
   index = @search(position)
   is_stored = index < @entries.size and @entries[index].position == position
   if value == @background {
-    if is_stored { @entries.remove(index) }
+    if is_stored {
+      @entries.remove(index)
+      trim(edit @entries, @entries.size + 1)
+    }
   } else if is_stored {
     @entries[index].value = value
   } else {
@@ -172,9 +175,11 @@ fn Vector.splice(edit self, start: Int, end: Int, take patch: Vector<T>) {
 
   first = @search(start)
   after = @search(end)
+  former_size = @entries.size
   spec before = @entries
   spec added = patch.entries
   @entries.replace_range(first, after, patch.entries)
+  trim(edit @entries, former_size)
 
   // The entries are now three ascending runs: before the range, inside it and after it.
   prove every i in 0..first { @entries[i] == before[i] and @entries[i].position < start }
@@ -189,6 +194,20 @@ fn Vector.splice(edit self, start: Int, end: Int, take patch: Vector<T>) {
   prove every i in 0..added.size { @entries[first + i] == added[i] }
   prove every i in after..before.size { @entries[i - after + first + added.size] == before[i] }
   prove is_ascending(@entries)
+}
+
+// Gives back a list's spare room, if it has shrunk from its former size to below one of the marks
+// 43, 86, 172 and so on. Whatever removes entries has to call this, and then no list has room for
+// more than four times its entries, or for a few dozen.
+//
+// The marks are fixed because a list can't tell its capacity, and a vector can't keep its peak in a
+// field that `==` ignores and still be a key. So a run that keeps crossing one mark copies the
+// entries each time, and 43 keeps the marks away from round numbers and powers of two.
+fn trim<T: Owned>(edit entries: List<T>, former_size: Int) {
+  proved require former_size >= 0
+  claim identical(entries, old entries)
+
+  if (entries.size / 43).bit_width() < (former_size / 43).bit_width() { entries.shrink_to_fit() }
 }
 
 // A vector in the middle of a run of sets. It keeps them to one side, so that none of them moves an
@@ -247,7 +266,8 @@ pub fn Draft.finish(self) -> Vector<T> {
   positions.sort_by_int(position => position)
 
   var finished = Vector.uniform(@base.size, @base.background), done = 0
-  finished.entries.reserve(@base.entries.size + positions.size)
+  room = @base.entries.size + positions.size
+  finished.entries.reserve(room)
 
   for i, position in positions {
     invariant done == if i == 0 { 0 } else { positions[i - 1] + 1 }
@@ -261,6 +281,7 @@ pub fn Draft.finish(self) -> Vector<T> {
   }
 
   finished.put_entries(done, @base.size, @base)
+  trim(edit finished.entries, room)
   finished
 }
 

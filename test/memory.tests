@@ -101,8 +101,10 @@ test "nor does one that was cut short in a draft, or by accumulating" {
 
 fn steps_so_far() -> Int { runtime.read(:test_steps) else panic("this is a test") }
 
-// Giving memory back mustn't make any count of entries one at which each removal copies them all.
-test "adding and removing the last few entries is cheap, however many there are" {
+// The counts at which README.md says that the entries are trimmed.
+const marks = [43, 86, 172, 344, 688, 1376, 2752]
+
+test "adding and removing the last few entries is cheap, unless that crosses a mark" {
   few = each(1, 3)
   var vector = Vector.new(size + few, 0)
   for count in 0..size {
@@ -112,8 +114,10 @@ test "adding and removing the last few entries is cheap, however many there are"
       for position in reverse count..count + few { vector.set(position, 0) }
     }
 
-    // A set takes about 50 steps, and copying an entry takes one. The entries may grow once.
-    expect steps_so_far() - before <= 16 * few * 150 + 2 * count
+    // A set takes about 50 steps, and copying an entry takes one. The entries may grow once, and
+    // at a mark, be trimmed and grow again in each round.
+    copies = if marks.any(mark => count < mark <= count + few) { 2 + 16 } else { 2 }
+    expect steps_so_far() - before <= 16 * few * 150 + copies * count
     vector.set(count, 1)
   }
 }
