@@ -3,15 +3,16 @@
 
 part of sparse
 
-// Sets one position. Adding or removing an entry moves all the later ones.
-pub fn Vector.set(edit self, position: Int, take value: T) fails Problem {
+// Sets one position. Adding or removing an entry moves all the later ones. The value is copied,
+// which leaves behind any spare room that it has.
+pub fn Vector.set(edit self, position: Int, value: T) fails Problem {
   spec size = old @size
   claim if 0 <= position < size { succeeds } else { fails :out_of_range(position, size) }
   claim if fails { identical(self, old self) }
   claim @size == old @size and @background == old @background
   claim if succeeds {
     every p in 0..size {
-      @at(p) == if p == position { old value } else { (old self).at(p) }
+      @at(p) == if p == position { value } else { (old self).at(p) }
     }
   }
 
@@ -25,9 +26,9 @@ pub fn Vector.set(edit self, position: Int, take value: T) fails Problem {
       trim(edit @entries, @entries.size + 1)
     }
   } else if is_stored {
-    @entries[index].value = value
+    @entries[index].value = copy value
   } else {
-    @entries.insert(index, Entry { position, value })
+    @entries.insert(index, Entry { position, value: copy value })
   }
 }
 
@@ -276,7 +277,7 @@ pub fn Draft.finish(self) -> Vector<T> {
     // The positions are sorted, so nothing was set between the previous one and this one.
     prove every p in done..position { not @changes.has(p) }
     finished.put_entries(done, position, @base)
-    if @changes[position] is :stored(value) { finished.put_last(position, value) }
+    if @changes[position] is :stored(value) { finished.put_last(position, copy value) }
     done = position + 1
   }
 
