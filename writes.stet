@@ -204,8 +204,7 @@ fn Vector.splice(edit self, start: Int, end: Int, take patch: Vector<T>) {
 // The marks are fixed because a list can't tell its capacity, and a vector can't keep its peak in a
 // field that `==` ignores and still be a key. So a run that keeps crossing one mark copies the
 // entries each time, and 43 keeps the marks away from round numbers and powers of two.
-fn trim<T: Owned>(edit entries: List<T>, former_size: Int) {
-  proved require former_size >= 0
+fn trim<T: Owned>(edit entries: List<T>, former_size: Size) {
   claim identical(entries, old entries)
 
   if (entries.size / 43).bit_width() < (former_size / 43).bit_width() { entries.shrink_to_fit() }
