@@ -28,8 +28,7 @@ A List can't tell its capacity, and each of the other ways changes more of what 
    every operation answers alike for the two.
 10. No write changes the size, the background or a copy that I kept beforehand.
 11. Accumulating only calls my function with what a loop over my list would pass it, stopping at the
-    first failure. It isn't called at all if a position is out of range. If that loop would append
-    in place, so does accumulating.
+    first failure. It isn't called at all if a position is out of range.
 12. A tie for the lowest or the highest always goes to the first position.
 13. Asking for the total, the lowest or the highest never crashes, and never changes the vector.
 
@@ -39,6 +38,7 @@ A List can't tell its capacity, and each of the other ways changes more of what 
 - If several things are wrong when a vector is built, a negative size is reported before any
   exception, then the first position in the caller's list that's out of range, and then the lowest
   one that's repeated.
+- Accumulating lets a function append in place, so twice the pairs take about twice as long.
 - A vector can be a Map's key, or a value in another vector.
 - A refused paste names its start and its length, and not its end, which may not fit in an Int.
 - A long run of sets is made on a draft, which is a value of its own. The vector that it began from

@@ -207,11 +207,13 @@ of `f`. Each list pays for the n stored entries, so put many short ones through 
 `accumulate`'s amounts may be of any type. Its `f` has to be pure, and is only called as a loop over
 your list would call it, up to the first failure, which is the one that you get.
 
-**A function that appends** costs what it would in a loop over a full list, plus two copies of each
-value that it changes. So in an optimized build, `(ids, id) => ids + [id]` groups a million ids in
-well under a second. The compiler only spares the copy for a short function, so declare a longer
-one's first parameter as `take ids: List<Int>`. A function that returns `text + more` always copies
-the text, in a loop too, so write `var longer = text; longer.add(more); longer`.
+**A function that appends** costs what it would in a loop over a full list, plus a few copies of
+each value for the whole list. So after `stet build` or a release, `(ids, id) => ids + [id]` groups
+a million ids in well under a second. Three things still copy the value at each pair, as they do in
+a loop:
+- A development build, as `stet run` and `stet test` make.
+- A long function, unless it's a named one whose first parameter says `take`.
+- A function that returns `text + more`. Write `var longer = text; longer.add(more); longer`.
 
 **A draft** holds a run of sets to one side, and merges them in when you finish. It's a value of its
 own, so the vector that it began from doesn't change until you assign the result to it. Here k is
