@@ -303,21 +303,6 @@ fn Draft.take_stored(edit self, position: Int) -> T? {
   value
 }
 
-// Copies in a range, past all the stored positions, from a vector with the same background.
-fn Vector.put_entries(edit self, start: Int, end: Int, source: Vector<T>) {
-  proved require 0 <= start <= end <= @size and @ends_before(start)
-  proved require source.size == @size and source.background == @background
-  claim @size == old @size and @background == old @background and @ends_before(end)
-  claim every p in 0..start { @at(p) == (old self).at(p) }
-  claim every p in start..end { @at(p) == source.at(p) }
-
-  for i in source.search(start)..source.search(end) {
-    invariant every p in start..min(source.position_of(i), end) { @at(p) == source.at(p) }
-
-    @put_last(source.entries[i].position, source.entries[i].value)
-  }
-}
-
 // The claims above are written in terms of these definitions, which are never compiled.
 
 // The vector that a draft began from.
