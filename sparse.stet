@@ -8,7 +8,7 @@ must only panic explicitly
 
 import ./real
 
-part building, summaries, writes
+part building, reading, searching, summaries, writes
 
 pub type Real = real.Real
 
@@ -63,62 +63,6 @@ Problem is Shown {
       :total_overflow => "the vector's total doesn't fit in an Int"
     }
   }
-}
-
-// Returns the value at a position, or none if that's outside the vector.
-pub fn Vector.get(self, position: Int) -> T? {
-  claim result == if 0 <= position < @size { some(@at(position)) } else { none }
-
-  if 0 <= position < @size { @lookup(position) } else { none }
-}
-
-// How many positions differ from the background.
-pub fn Vector.stored_count(self) -> Int {
-  claim result == @size - @occurrences(@background)
-
-  proof occurrences_below(self, @background, @size)
-  @entries.size
-}
-
-// How many positions hold a value.
-pub fn Vector.count(self, value: T) -> Int {
-  claim result == @occurrences(value)
-
-  proof occurrences_below(self, value, @size)
-  if value == @background {
-    @size - @entries.size
-  } else {
-    @entries.count(entry => entry.value == value)
-  }
-}
-
-// Returns the positions that differ from the background, in ascending order, with their values.
-pub fn Vector.pairs(self) -> List<(Int, T)> {
-  claim result.size == @stored_count()
-  claim every pair in result {
-    0 <= pair.0 < @size and pair.1 == @at(pair.0) and pair.1 != @background
-  }
-
-  claim every i in 0..result.size {
-    every j in 0..i { result[j].0 < result[i].0 }
-  }
-
-  claim every position in 0..@size {
-    @at(position) == @background or any pair in result { pair.0 == position }
-  }
-
-  @entries.map(entry => (entry.position, entry.value))
-}
-
-// Returns the full list, which takes memory for every position.
-pub fn Vector.to_list(self) -> List<T> {
-  claim result.size == @size
-  claim every position, value in result { value == @at(position) }
-
-  var values = List.filled(@size, @background)
-  for entry in @entries { values[entry.position] = entry.value }
-
-  values
 }
 
 // Returns the positions from start up to but not including end, with the same background.
@@ -521,52 +465,12 @@ fn tabulate<R: Key + Copy + Owned, E>(size: Int, value_at: fn(Int) -> R fails E)
   vector
 }
 
-fn Vector.lookup(self, position: Int) -> read T {
-  claim result == @at(position)
-
-  if @entries.get(@search(position)) is some(entry) and entry.position == position {
-    entry.value
-  } else {
-    @background
-  }
-}
-
-// Returns the index of the first entry that's at a position or after it.
-fn Vector.search(self, position: Int) -> Int {
-  @entries.partition_point(entry => entry.position < position)
-}
-
-// Like `search`, starting from an index that isn't past the answer. The steps double, so it takes
-// the logarithm of the distance that it moves.
-fn Vector.seek(self, start: Int, position: Int) -> Int {
-  proved require 0 <= start <= @entries.size and (start == 0 or @position_of(start - 1) < position)
-  claim 0 <= result <= @entries.size
-  claim every i, entry in @entries { (i < result) == (entry.position < position) }
-
-  var low = start, step = 1
-  while step <= @entries.size - low and @entries[low + step - 1].position < position {
-    invariant low == 0 or @position_of(low - 1) < position
-    decreases @entries.size - low
-
-    low += step
-    step *= 2
-  }
-
-  high = min(low + step, @entries.size)
-  low + @entries[low..high].partition_point(entry => entry.position < position)
-}
-
 // The claims above are written in terms of these definitions, which are never compiled.
 
 // The value that the full list has at a position.
 pub spec fn Vector.at(self, position: Int) -> T {
   index = @entries.find_where(entry => entry.position == position) else return @background
   @entries[index].value
-}
-
-// How many times the full list has a value.
-pub spec fn Vector.occurrences(self, value: T) -> Int {
-  range_list(0, @size).count(position => @at(position) == value)
 }
 
 // Whether the two full lists are equal.
@@ -594,32 +498,10 @@ spec fn is_first_failure<R, E>(reported: E, size: Int, value_at: fn(Int) -> R fa
   }
 }
 
-// The position of the entry at an index. Past the last entry, it's the end of the vector.
-spec fn Vector.position_of(self, index: Int) -> Int {
-  if 0 <= index < @entries.size { @entries[index].position } else { @size }
-}
-
 spec fn is_ascending<T: Key + Copy + Owned>(entries: [Entry<T>]) -> Bool {
   every i in 0..entries.size {
     every j in 0..i { entries[j].position < entries[i].position }
   }
-}
-
-// Counting entries gives the same answer as counting in the full list, up to any position.
-proof fn occurrences_below<T: Key + Copy + Owned>(vector: Vector<T>, value: T, end: Int) {
-  require 0 <= end <= vector.size
-
-  spec below = vector.entries.find_where(entry => entry.position >= end) else vector.entries.size
-  claim range_list(0, end).count(p => vector.at(p) == value)
-    == if value == vector.background {
-      end - below
-    } else {
-      vector.entries[..below].count(entry => entry.value == value)
-    }
-
-  decreases end
-
-  if end > 0 { occurrences_below(vector, value, end - 1) }
 }
 
 // Two vectors with the same values and background store the same entries, up to any index.
