@@ -8,7 +8,7 @@ must only panic explicitly
 
 import ./real
 
-part building, reading, searching, summaries, writes
+part building, reading, rebasing, searching, slicing, summaries, writes
 
 pub type Real = real.Real
 
@@ -63,96 +63,6 @@ Problem is Shown {
       :total_overflow => "the vector's total doesn't fit in an Int"
     }
   }
-}
-
-// Returns the positions from start up to but not including end, with the same background.
-pub fn Vector.slice(self, start: Int, end: Int) -> Vector<T> fails Problem {
-  spec size = @size
-  claim if 0 <= start <= end <= size { succeeds } else { fails :bad_range(start, end, size) }
-  claim if succeeds {
-    result.size == end - start and result.background == @background
-  }
-
-  claim if succeeds {
-    every p in 0..result.size { result.at(p) == @at(start + p) }
-  }
-
-  if not 0 <= start <= end <= @size { fail :bad_range(start, end, @size) }
-
-  var piece = Vector.uniform(end - start, @background)
-  for i in @search(start)..@search(end) {
-    invariant every p in 0..min(@position_of(i), end) - start { piece.at(p) == @at(start + p) }
-
-    piece.put_last(@entries[i].position - start, @entries[i].value)
-  }
-
-  piece
-}
-
-// Returns the values at the given positions, which may repeat and come in any order, with the same
-// background.
-pub fn Vector.gather(self, positions: [Int]) -> Vector<T> fails Problem {
-  spec size = @size
-  claim succeeds == every position in positions { 0 <= position < size }
-  claim if positions.first_where(position => not 0 <= position < size) is some(outside) {
-    fails :out_of_range(outside, size)
-  }
-
-  claim if succeeds {
-    result.size == positions.size and result.background == @background
-  }
-
-  claim if succeeds {
-    every i, position in positions { result.at(i) == @at(position) }
-  }
-
-  // The searches are three times as fast in a loop of their own, where several can run at once.
-  indexes = positions.map(position => @search(position))
-
-  var gathered = Vector.uniform(positions.size, @background)
-  for i, position in positions {
-    if not 0 <= position < @size { fail :out_of_range(position, @size) }
-    if @entries.get(indexes[i]) is some(entry) and entry.position == position {
-      gathered.put_last(i, entry.value)
-    }
-  }
-
-  gathered
-}
-
-// Returns this vector followed by another. Of their two backgrounds, it keeps the one that leaves
-// less to store, or this vector's on a tie. If they differ, each position that holds the other one
-// becomes an entry, and takes memory.
-pub fn Vector.concat(self, other: Vector<T>) -> Vector<T> fails Problem {
-  claim if @size + other.size > Int.max_value() { fails :too_long } else { succeeds }
-  claim if succeeds { result.size == @size + other.size }
-  claim if succeeds {
-    every p in 0..@size { result.at(p) == @at(p) }
-  }
-
-  claim if succeeds {
-    every p in 0..other.size { result.at(@size + p) == other.at(p) }
-  }
-
-  claim if succeeds {
-    result.background
-      == if @occurrences(other.background) + other.occurrences(other.background)
-          > @occurrences(@background) + other.occurrences(@background) {
-            other.background
-          } else {
-            @background
-          }
-  }
-
-  size = @size.checked_add(other.size) else fail :too_long
-  ours = @count(@background) + other.count(@background)
-  theirs = @count(other.background) + other.count(other.background)
-
-  var joined = Vector.uniform(size, if theirs > ours { other.background } else { @background })
-  joined.entries.reserve(size - max(ours, theirs))
-  joined.put_vector(0, self)
-  joined.put_vector(@size, other)
-  joined
 }
 
 // Applies a function to every value. It's called once for the background, which gives the result's
@@ -380,66 +290,6 @@ fn Vector.combine_at_entries<T: Key + Copy + Owned, E>(
   }
 
   combined
-}
-
-// Returns the same values with the most common one as their background. The current background wins
-// a tie, and among other values the one that appears first does.
-pub fn Vector.rebase(self) -> Vector<T> {
-  claim result.size == @size
-  claim every p in 0..@size { result.at(p) == @at(p) }
-  claim every value: T { @occurrences(value) <= @occurrences(result.background) }
-  claim result.background == @background
-    or @occurrences(result.background) > @occurrences(@background)
-  claim result.stored_count() <= @stored_count()
-
-  var rebased = Vector.uniform(@size, @most_common())
-  rebased.put_vector(0, self)
-  rebased
-}
-
-fn Vector.most_common(self) -> T {
-  claim every value: T { @occurrences(value) <= @occurrences(result) }
-  claim result == @background or @occurrences(result) > @occurrences(@background)
-
-  prove every value: T {
-    @occurrences(value)
-      == if value == @background {
-        @size - @entries.size
-      } else {
-        @entries.count(entry => entry.value == value)
-      }
-  } by {
-    occurrences_below(self, value, @size)
-  }
-
-  var best = @background, best_count = @count(@background)
-
-  // No other value can beat one that fills half of the vector.
-  if best_count >= @entries.size { return best }
-
-  var counts = Map<T, Int>()
-  for i, entry in @entries {
-    invariant every value: T {
-      (counts.get(value) else 0) == @entries[..i].count(seen => seen.value == value)
-    }
-
-    invariant not counts.has(@background)
-
-    counts.increment(entry.value)
-  }
-
-  for value, count in counts {
-    invariant best_count == @occurrences(best)
-    invariant best == @background or best_count > @occurrences(@background)
-    invariant every seen: T { _rest.has(seen) or @occurrences(seen) <= best_count }
-
-    if count > best_count {
-      best = value
-      best_count = count
-    }
-  }
-
-  best
 }
 
 // Works out each position in turn, and takes the first value as the background. This is for a

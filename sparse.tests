@@ -66,64 +66,6 @@ test "problems say what was wrong" {
   expect "{Problem.total_overflow}" == "the vector's total doesn't fit in an Int"
 }
 
-test "every slice agrees with the list's, and any other range is refused" (sample: Sample) {
-  values = sample.values().first_items(12)
-  vector = Vector.from_list(values, Int(sample.background))
-  for start in -1..=values.size + 1 {
-    for end in -1..=values.size + 1 {
-      if 0 <= start <= end <= values.size {
-        expect_holds(vector.slice(start, end), values[start..end], sample.background)
-      } else {
-        expect vector.slice(start, end) fails Problem.bad_range(start, end, values.size)
-      }
-    }
-  }
-}
-
-test "gathering agrees with indexing the list" (sample: Sample, picks: List<u8>) {
-  values = sample.values()
-  positions: List<Int> = if values.is_empty() { [] } else { picks.map(n => Int(n) % values.size) }
-  expect_holds(sample.vector().gather(positions), positions.map(p => values[p]), sample.background)
-}
-
-test "gathering refuses a position outside the vector" {
-  vector = Vector.new(3, 0, [(1, 5)])
-  expect vector.gather([1, 3]) fails :out_of_range(3, 3)
-  expect vector.gather([-1]) fails :out_of_range(-1, 3)
-  expect vector.gather([0, 7, -4, 2]) fails :out_of_range(7, 3)
-}
-
-test "the far end of the longest vector can be sliced and gathered" {
-  size = Int.max_value()
-  vector = Vector.new(size, 1, [(0, 8), (size - 2, 9)])
-  expect_holds(vector.slice(size - 3, size), [1, 9, 1], 1)
-  expect_holds(vector.gather([size - 2, 5, 0, size - 2]), [9, 1, 8, 9], 1)
-  expect vector.slice(1, size).pairs() == [(size - 3, 9)]
-  expect vector.slice(Int.min_value(), size) fails :bad_range(Int.min_value(), size, size)
-}
-
-test "concat joins the lists, and keeps the commoner background" (left: Sample, right: Sample) {
-  values = left.values() + right.values()
-  ours = values.count(value => value == left.background)
-  theirs = values.count(value => value == right.background)
-  background = if ours >= theirs { left.background } else { right.background }
-  expect_holds(left.vector().concat(right.vector()), values, background)
-}
-
-test "a short vector doesn't force a long one to be written out" {
-  long = Vector.new(1 << 60, 0)
-  short = Vector.new(2, 1)
-  expect short.concat(long).pairs() == [(0, 1), (1, 1)]
-  expect long.concat(short).pairs() == [(1 << 60, 1), ((1 << 60) + 1, 1)]
-  expect long.concat(long) == Vector.new(1 << 61, 0)
-}
-
-test "concat refuses only a size that doesn't fit" {
-  almost = Vector.new(Int.max_value() - 1, 0)
-  expect almost.concat(Vector.new(1, 0)).size == Int.max_value()
-  expect almost.concat(Vector.new(2, 0)) fails :too_long
-}
-
 // Any function of a digit. It fails where it has no answer.
 type Function { answers: [Digit?; 3] }
 data Rejected { input: Int }
@@ -299,41 +241,6 @@ test "only the sparser side is visited, whichever side that is" {
 
 test "an absorbing value doesn't excuse different sizes" {
   expect Vector.new(2, 0).combine_absorbing(Vector.new(3, 0), 0, min) fails :different_sizes(2, 3)
-}
-
-test "rebase picks the most common value, and changes none" (sample: Sample) {
-  values = sample.values()
-  var best: Int = sample.background
-  for candidate in values {
-    if values.count(value => value == candidate) > values.count(value => value == best) {
-      best = candidate
-    }
-  }
-
-  expect_holds(sample.vector().rebase(), values, best)
-}
-
-fn rebased_background(values: [Int], background: Int) -> Int {
-  Vector.from_list(values, background).rebase().background
-}
-
-test rebased_background {
-  [5, 5, 0], 0       => 5
-  [5, 5, 0, 0], 0    => 0
-  [5, 5, 0, 0, 7], 0 => 0
-  [7, 5, 5, 7, 0], 0 => 7
-  [3, 2, 1], 9       => 3
-  [], 9              => 9
-}
-
-test "rebasing a long vector doesn't step through it" {
-  vector = Vector.new(Int.max_value(), 0, [(3, 1), (4, 1)])
-  expect vector.rebase() == vector
-}
-
-test "among many values that tie, rebase takes the one that appears first" {
-  expect counting(5000).rebase().background == 1
-  expect counting(5000).map(n => n * 7919 % 5003).rebase().background == 7919 % 5003
 }
 
 test "a background of NaN isn't stored" {
