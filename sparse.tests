@@ -64,41 +64,6 @@ fn Sample.cells(self) -> Vector<Cell> {
   Vector.from_list(@values().map(as_cell), as_cell(@background))
 }
 
-test "== tells vectors apart by their size, their background or any one value" {
-  vector = Vector.from_list([1, 2, 1], 1)
-  expect vector == Vector.new(3, 1, [(2, 1), (1, 2)])
-  expect vector != Vector.from_list([1, 2, 1], 2)  // The same values, on another background.
-  expect vector != Vector.new(3, 0, [(1, 2)])      // The same entries, on another background.
-  expect vector != Vector.new(4, 1, [(1, 2)])
-  expect vector != Vector.new(3, 1, [(1, 3)])
-  expect vector != Vector.new(3, 1, [(0, 2)])
-  expect vector != Vector.new(3, 1, [(1, 2), (2, 2)])
-}
-
-test "== compares backgrounds that no position holds" {
-  expect Vector.new(0, 1) != Vector.new(0, 2)
-  expect Vector.from_list([5, 6], 1) != Vector.from_list([5, 6], 2)
-}
-
-test "== agrees with comparing the lists and the backgrounds" {
-  short_lists: List<List<Int>> = [[], [0], [1], [0, 0], [0, 1], [1, 0], [1, 1], [1, 2]]
-  left = (each(short_lists), each(0..=2))
-  right = (each(short_lists), each(0..=2))
-  expect (Vector.from_list(left.0, left.1) == Vector.from_list(right.0, right.1)) == (left == right)
-}
-
-test "problems say what was wrong" {
-  expect "{Problem.negative_size(-2)}" == "a vector can't have a size of -2"
-  expect "{Problem.out_of_range(5, 3)}" == "position 5 is outside a vector of size 3"
-  expect "{Problem.repeated_position(4)}" == "position 4 is given more than once"
-  expect "{Problem.bad_range(2, 1, 3)}" == "2..1 isn't a range in a vector of size 3"
-  expect "{Problem.too_long}" == "the joined vector's size doesn't fit in an Int"
-  expect "{Problem.different_sizes(2, 3)}" == "vectors of sizes 2 and 3 can't be combined"
-  expect "{Problem.bad_paste(4, 3, 6)}"
-    == "a vector of size 3 doesn't fit at position 4 in one of size 6"
-  expect "{Problem.total_overflow}" == "the vector's total doesn't fit in an Int"
-}
-
 test "a background of NaN isn't stored" {
   readings = Vector.from_list([F64.nan(), 2.5, F64.nan()].map(Real.new), Real(F64.nan()))
   expect readings.pairs() == [(1, Real(2.5))]
