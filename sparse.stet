@@ -8,8 +8,8 @@ must only panic explicitly
 
 import ./real
 
-part building, elementwise, equality, problems, reading, rebasing, searching, slicing, summaries
-part writes
+part building, drafts, elementwise, equality, problems, reading, rebasing, searching, slicing
+part summaries, writes
 
 pub type Real = real.Real
 
