@@ -135,6 +135,30 @@ test "declaring a value that does absorb never changes the result" (samples: Sam
   expect left.combine_absorbing(right, 2, max) == left.combine(right, max)
 }
 
+test "the arguments keep their order when only the denser side's background absorbs" {
+  sparser = Vector.from_list([2, 0, 2, 2], 2)
+  denser = Vector.from_list([3, 4, 0, 5], 0)
+  combined = sparser.combine_absorbing(denser, 0, (a, b) => a * a * b)
+  expect combined.background == 0 and combined.pairs() == [(0, 12), (3, 20)]
+
+  swapped = denser.combine_absorbing(sparser, 0, (a, b) => a * a * b)
+  expect swapped.background == 0 and swapped.pairs() == [(0, 18), (3, 50)]
+}
+
+data ZeroDivisor { dividend: Int }
+
+fn divide(dividend: Int, divisor: Int) -> Int {
+  dividend.checked_div(divisor) else fail ZeroDivisor { dividend }
+}
+
+test "declaring 0 absorbing skips a division that a plain combine fails on" {
+  dividends = Vector.from_list([0, 6, 5], 0)
+  divisors = Vector.from_list([2, 3, 0], 0)
+  quotients = dividends.combine_absorbing(divisors, 0, divide)
+  expect quotients.background == 0 and quotients.pairs() == [(1, 2)]
+  expect dividends.combine(divisors, divide) fails ZeroDivisor { dividend: 5 }
+}
+
 test "entries are matched however many lie between them" {
   stride = each(1, 2, 3, 7, 8, 9, 64, 299)
   many = Vector.from_list(List.filled_by(300, p => if p % 5 == 0 { 0 } else { p }), 0)

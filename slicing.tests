@@ -42,6 +42,16 @@ test "concat joins the lists, and keeps the commoner background" (left: Sample, 
   expect_holds(left.vector().concat(right.vector()), values, background)
 }
 
+test "joining keeps the commoner background, or the first on a tie" {
+  ones = Vector.from_list([1, 1, 2], 1)
+  twos = Vector.from_list([2, 2, 1], 2)
+  expect ones.concat(twos).background == 1 and ones.concat(twos).pairs() == [(2, 2), (3, 2), (4, 2)]
+  expect twos.concat(ones).background == 2 and twos.concat(ones).pairs() == [(2, 1), (3, 1), (4, 1)]
+
+  sevens = Vector.from_list([7, 7], 0).concat(Vector.from_list([7], 1))
+  expect sevens.background == 0 and sevens.pairs() == [(0, 7), (1, 7), (2, 7)]
+}
+
 test "a short vector doesn't force a long one to be written out" {
   long = Vector.new(1 << 60, 0)
   short = Vector.new(2, 1)

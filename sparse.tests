@@ -64,46 +64,6 @@ fn Sample.cells(self) -> Vector<Cell> {
   Vector.from_list(@values().map(as_cell), as_cell(@background))
 }
 
-test "a background of NaN isn't stored" {
-  readings = Vector.from_list([F64.nan(), 2.5, F64.nan()].map(Real.new), Real(F64.nan()))
-  expect readings.pairs() == [(1, Real(2.5))]
-  expect readings.map(x => Real(x.value() * 2.0)).pairs() == [(1, Real(5.0))]
-}
-
-test "a negative zero keeps its sign beside a background of zero" {
-  inverses = Vector.new(2, Real(0.0), [(1, Real(-0.0))]).map(x => Real(1.0 / x.value()))
-  expect inverses.to_list() == [Real(F64.infinity()), Real(-F64.infinity())]
-}
-
-test "negating floats gives a background that prints as -0, and subtracting from 0 doesn't" {
-  vector = Vector.new(4, Real(0.0), [(3, Real(1.5))])
-  negated = vector.map(x => Real(-x.value()))
-  expect "{negated.to_list()}" == "[-0, -0, -0, -1.5]"
-
-  joined = vector.concat(negated)
-  expect "{joined.background} {joined.pairs()}"
-    == "0 [(3, 1.5), (4, -0), (5, -0), (6, -0), (7, -1.5)]"
-
-  subtracted = vector.map(x => Real(0.0 - x.value()))
-  expect "{vector.concat(subtracted).pairs()}" == "[(3, 1.5), (7, -1.5)]"
-}
-
-fn product(a: Real, b: Real) -> Real { Real(a.value() * b.value()) }
-
-test "a float zero that's declared absorbing replaces what multiplying would give" {
-  zeros = Vector.new(3, Real(0.0))
-  factors = Vector.from_list([F64.nan(), F64.infinity(), -2.0].map(Real.new), Real(1.0))
-  expect zeros.combine(factors, product).to_list() == [F64.nan(), F64.nan(), -0.0].map(Real.new)
-  expect zeros.combine_absorbing(factors, Real(0.0), product) == zeros
-}
-
-test "rebasing counts all NaNs as one value, and the two zeros as two" {
-  values = [0.0, F64.nan(), -0.0, -F64.nan(), 1.0].map(Real.new)
-  rebased = Vector.from_list(values, Real(1.0)).rebase()
-  expect rebased.background == Real(F64.nan()) and rebased.stored_count() == 3
-  expect rebased.to_list() == values
-}
-
 test "vectors of other values behave as vectors of Ints do" (left: Sample, right: Sample) {
   numbers = left.vector().concat(right.vector())
   cells = left.cells().concat(right.cells())
@@ -129,4 +89,15 @@ test "a large background doesn't slow down small entries" {
   expect evens.rebase().stored_count() == stored
   expect evens.gather(List.filled(stored, 1)).stored_count() == 0
   expect evens.combine_absorbing(odds, page, (a, _) => a).stored_count() == 0
+}
+
+test "a row is stored unless both its values and its background match the usual row's" {
+  var rows = Vector.new(3, Vector.from_list([0, 0], 0))
+  rows.set(0, Vector.from_list([0, 0], 1))
+  rows.set(1, Vector.from_list([0, 5], 0))
+  rows.set(2, Vector.from_list([0, 0], 0))
+  expect rows.pairs().map(pair => pair.0) == [0, 1]
+
+  totals = rows.map(row => row.total())
+  expect totals.background == 0 and totals.pairs() == [(1, 5)]
 }

@@ -130,3 +130,16 @@ test "a vector that's been cleared is the same key, or row, as one built directl
   expect Set.of([direct]).has(cleared)
   expect Vector.new(2, direct, [(1, cleared)]).stored_count() == 0
 }
+
+test "the answers stay right as the entries fall below 43 and come back" {
+  original = Vector.new(100, 0, List.filled_by(44, p => (p, p + 1)))
+  var vector = copy original
+  vector.set(0, 0)
+  vector.set(20, 0)
+  expect vector.stored_count() == 42 and vector.total() == 968
+  expect vector.lowest() == (0, 0) and vector.highest() == (43, 44)
+
+  vector.set(20, 21)
+  vector.set(0, 1)
+  expect vector == original and vector.lowest() == (44, 0)
+}

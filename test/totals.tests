@@ -23,6 +23,13 @@ test "a decimal is totaled in its smallest units" {
   expect Vector<Price>.new(3, 4.99, [(1, 12.50)]).total() == 2248
 }
 
+test "prices that have been filled have a total, a lowest and a highest" {
+  var prices = Vector<Price>.new(4, 4.99, [(2, 0.50)])
+  prices.fill(0, 2, 12.50)
+  expect prices.total() == 3049
+  expect prices.lowest() == (2, 0.50) and prices.highest() == (0, 12.50)
+}
+
 test "a caller's generic function can ask for a total" {
   expect doubled_total(Vector.new(3, Cents(5))) == 30 and doubled_total(Vector.new(3, 5)) == 30
 }
