@@ -1,3 +1,5 @@
+import ./helpers { Digit, Sample, expect_holds }
+
 test "a vector made from a list holds that list" (sample: Sample) {
   expect_holds(sample.vector(), sample.values(), sample.background)
 }

@@ -1,3 +1,5 @@
+import ./helpers { expect_holds, mostly_fives }
+
 test "a draft reads its latest values, and leaves its vector alone" {
   vector = mostly_fives()
   var draft = vector.draft()

@@ -1,3 +1,5 @@
+import ./helpers { Digit, Operator, Rejected, Sample, expect_holds, share_of }
+
 // Any function of a digit. It fails where it has no answer.
 type Function { answers: [Digit?; 3] }
 

@@ -1,3 +1,5 @@
+import ./helpers { Sample, counting, expect_holds }
+
 test "rebase picks the most common value, and changes none" (sample: Sample) {
   values = sample.values()
   var best: Int = sample.background

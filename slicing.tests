@@ -1,3 +1,5 @@
+import ./helpers { Sample, expect_holds }
+
 test "every slice agrees with the list's, and any other range is refused" (sample: Sample) {
   values = sample.values().first_items(12)
   vector = Vector.from_list(values, Int(sample.background))

@@ -1,3 +1,5 @@
+import ./helpers { Digit, Sample, mostly_fives }
+
 const largest = Int.max_value()
 const smallest = Int.min_value()
 

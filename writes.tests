@@ -1,3 +1,5 @@
+import ./helpers { Digit, Operator, Sample, as_cell, expect_holds, mostly_fives }
+
 test "set adds, replaces and removes an entry, and leaves a copy alone" {
   var vector = mostly_fives()
   kept = vector

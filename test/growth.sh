@@ -5,12 +5,12 @@ status=0
 
 # Runs a setup and then a condition, with n set to a small and a large number. The condition has to
 # be true, and what it adds to the setup's cost may only grow by a limited factor. Both can use the
-# helpers in sparse.tests.
+# functions in helpers.tests.
 check() {
   small=$1 large=$2 limit=$3 setup=$4 condition=$5
   echo "$condition"
   report=$(printf 'n = each(%s, %s); %s; n\n  %s\n' "$small" "$large" "$setup" "$condition" |
-    stet eval sparse.stet --cost 2>&1)
+    stet eval helpers.tests --cost 2>&1)
 
   # The first two costs are the setup's, and the other two include the condition. Memory is a peak,
   # which the setup may already have reached, so the large run may add that factor times the small
