@@ -191,9 +191,11 @@ test "a value may grow to the background, and on past it" {
   expect vector.pairs() == [(1, "abc")]
 }
 
+data TooLong { sum: Int }
+
 // A list grows, shrinks or, once it's long, fails. So it often passes through the background.
 fn grown_or_cut(take list: List<Int>, amount: Digit) -> List<Int> {
-  if list.size > 4 { fail Negative { amount: -list.sum() } }
+  if list.size > 4 { fail TooLong { sum: list.sum() } }
   if amount == 0 { list.pop() } else { list.push(amount) }
   list
 }
@@ -211,7 +213,7 @@ test "accumulating into lists gives a plain loop's values, or its failure and no
 
   for (position, amount) in pairs {
     values[position] = grown_or_cut(values[position], amount) catch problem {
-      expect vector.accumulate(pairs, grown_or_cut) fails Negative { amount: problem.amount }
+      expect vector.accumulate(pairs, grown_or_cut) fails TooLong { sum: problem.sum }
       expect vector == Vector.from_list(before, usual)
       return
     }

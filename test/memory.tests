@@ -75,7 +75,7 @@ fn cut_short(take list: List<Int>) -> List<Int> {
   list
 }
 
-test "nor does a value keep the room that it once needed" {
+test "a value that's written doesn't keep the room that it, or the one before it, once needed" {
   way = each(Way.all)
   position = each(0, 1)
   expect_compact(() => {
@@ -86,7 +86,7 @@ test "nor does a value keep the room that it once needed" {
   })
 }
 
-test "nor does one that was cut short in a draft, or by accumulating" {
+test "a value that's cut short in a draft, or by accumulating, doesn't keep its spare room" {
   expect_compact(() => {
     var draft = Vector<List<Int>>.new(3, [], [(0, List.filled(size, 7))]).draft()
     draft.set(1, cut_short(List.filled(size, 7)))
@@ -122,7 +122,7 @@ test "adding and removing the last few entries is cheap, unless that crosses a m
   }
 }
 
-// Nor may a vector remember its past, in a way that `==` or a hash would have to ignore.
+// A vector mustn't remember its past in a way that `==` or a hash would have to ignore.
 test "a vector that's been cleared is the same key, or row, as one built directly" {
   write = Write { way: each(Way.all), before: 4, after: 0, is_clearing: true }
   cleared = after_writes([write])
