@@ -1,7 +1,7 @@
 // Accumulates with functions that append. Only an optimized build appends in place, even in a plain
 // loop.
 import sparse { Vector }
-import ./timing { check }
+import /support/timing { check }
 
 data Rejected { id: Int }
 data Group { latest: Int, ids: List<Int> }

@@ -1,7 +1,7 @@
 // A function that returns a large background pays for it at each entry. This checks the way round
 // that README.md gives.
 import sparse { Vector }
-import ./timing { check }
+import /support/timing { check }
 
 fn is_cheap_to_return<T: Key + Copy + Owned>(large: T) -> Bool {
   plain = Vector.new(400_000, Frozen.of(large))

@@ -1,7 +1,7 @@
 // Clears large vectors, and checks that they give their memory back without slowing the sets.
 import sparse { Vector }
 import tasks
-import ./timing { WrongValues, check }
+import /support/timing { WrongValues, check }
 
 const size = 2_000_000
 

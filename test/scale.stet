@@ -2,7 +2,7 @@
 // long each took. An operation that stepped through the positions, or through the entries once for
 // each entry, would run into the limit on its time.
 import sparse { Vector }
-import tasks
+import /support/timing { WrongValues, timed }
 
 const stored = 1_000_000
 const size = 1_000_000_000_000_000_000
@@ -12,7 +12,6 @@ const gap = size / stored
 const cpu_limit = 10s
 
 data WrongAnswer { operation: Text, expected: Int, actual: Int }
-data WrongValues {}
 data NoParts { total: Int }
 
 // This rejects a background of 0.
@@ -25,10 +24,7 @@ fn measure<E: Copy>(operation: Str, expected: Int, run: fn() -> Vector<Int> fail
 
 // Times an operation, and checks the number that it gives.
 fn measure_answer<E: Copy>(operation: Str, expected: Int, run: fn() -> Int fails E) {
-  start = Clock.monotonic()
-  limits = tasks.Limits { cpu: :total(cpu_limit) }
-  actual = tasks.isolated(limits: limits, () => run())
-  Console.print("{operation}: {(Clock.monotonic() - start).micros()} us")
+  actual = timed(operation, cpu_limit, run)
   if actual != expected { fail WrongAnswer { operation, expected, actual } }
 }
 
