@@ -2,29 +2,23 @@
 import sparse { Vector }
 import tasks
 import /support/timing { WrongValues, check }
+import /support/write_kinds { WriteKind }
 
 const size = 2_000_000
-
-type Clearing = filling | pasting | setting
 
 fn ones_at_evens(entries: Int) -> Vector<Int> {
   Vector.new(size, 0, List.filled_by(entries, i => (2 * i, 1)))
 }
 
-fn cleared_by(clearing: Clearing) -> Vector<Int> {
+fn cleared_by(kind: WriteKind) -> Vector<Int> {
   var vector = ones_at_evens(1_000_000)
-  match clearing {
-    :filling => vector.fill(20, size, 0)
-    :pasting => vector.paste(20, Vector.new(size - 20, 0))
-    :setting => for position in reverse 20..size by 2 { vector.set(position, 0) }
-  }
-
+  kind.write_range(edit vector, 20, size, 0, :downward)
   vector
 }
 
-fn keep_a_hundred(clearing: Clearing) {
+fn keep_a_hundred(kind: WriteKind) {
   tasks.isolated(limits: tasks.Limits { memory: 200_000_000 }, () => {
-    kept = List.filled_by(100, _ => cleared_by(clearing))
+    kept = List.filled_by(100, _ => cleared_by(kind))
     if kept.any(vector => vector != ones_at_evens(10)) { fail WrongValues {} }
   })
 }
@@ -40,6 +34,7 @@ fn adds_and_removes_an_entry() -> Bool {
 }
 
 fn main() {
-  for clearing in Clearing.all { keep_a_hundred(clearing) }
+  // These clear in place. The rest build a new vector, and a hundred of those would take minutes.
+  for kind in [WriteKind.fill, :paste, :set] { keep_a_hundred(kind) }
   check("adding and removing an entry", adds_and_removes_an_entry)
 }

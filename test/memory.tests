@@ -2,6 +2,7 @@
 import runtime
 import sparse { Vector }
 import tasks
+import /support/write_kinds { Direction, WriteKind }
 
 // How many bytes are still in use once a vector has been made.
 fn bytes_held<T: Key + Copy + Owned, E: Copy>(make: fn() -> Vector<T> fails E) -> Int {
@@ -26,46 +27,39 @@ fn expect_compact<T: Key + Copy + Owned, E: Copy>(write: fn() -> Vector<T> fails
 
 const size = 4096
 
-type Way = set_upward | set_downward | drafted | scatter | accumulate | fill | paste
+type Magnitude = Int where 0 <= it <= 11
 
-fn Way.write<T: Key + Copy + Owned>(self, edit vector: Vector<T>, start: Int, end: Int, value: T) {
-  pairs = List.filled_by(end - start, i => (start + i, value))
-  match self {
-    :set_upward => for position in start..end { vector.set(position, value) }
-    :set_downward => for position in reverse start..end { vector.set(position, value) }
-    :drafted => {
-      var draft = vector.draft()
-      for position in start..end { draft.set(position, value) }
-      vector = draft.finish()
-    }
-    :scatter => vector.scatter(pairs)
-    :accumulate => vector.accumulate(pairs, (_, amount) => amount)
-    :fill => vector.fill(start, end, value)
-    :paste => vector.paste(start, Vector.new(end - start, value))
-  }
+// A write that covers all but the two ends, whose lengths are of every magnitude.
+data WideWrite {
+  kind: WriteKind,
+  direction: Direction,
+  before: Magnitude,
+  after: Magnitude,
+  is_clearing: Bool,
 }
 
-// A write covers all but the two ends, whose lengths are of every magnitude.
-type Magnitude = Int where 0 <= it <= 11
-data Write { way: Way, before: Magnitude, after: Magnitude, is_clearing: Bool }
+fn each_clearing(before: Magnitude, after: Magnitude) -> WideWrite {
+  kind = each(WriteKind.all)
+  WideWrite { kind, direction: each(Direction.all), before, after, is_clearing: true }
+}
 
-fn after_writes(writes: [Write]) -> Vector<Int> {
+fn after_writes(writes: [WideWrite]) -> Vector<Int> {
   var vector = Vector.from_list(List.filled(size, 1), 0)
-  for Write { way, before, after, is_clearing } in writes {
+  for WideWrite { kind, direction, before, after, is_clearing } in writes {
     value = if is_clearing { 0 } else { 2 }
-    way.write(edit vector, (1 << before) - 1, size + 1 - (1 << after), value)
+    kind.write_range(edit vector, (1 << before) - 1, size + 1 - (1 << after), value, direction)
   }
 
   vector
 }
 
 test "every way of clearing gives the memory back" {
-  write = Write { way: each(Way.all), before: each(0, 4, 8), after: each(0, 4), is_clearing: true }
+  write = each_clearing(each(0, 4, 8), each(0, 4))
   expect_compact(() => after_writes([write]))
 }
 
 test "after any series of writes, a vector holds little more than one built directly" (
-  writes: [Write; 3],
+  writes: [WideWrite; 3],
 ) {
   for count in 1..=3 { expect_compact(() => after_writes(writes[..count])) }
 }
@@ -76,11 +70,11 @@ fn cut_short(take list: List<Int>) -> List<Int> {
 }
 
 test "a value that's written doesn't keep the room that it, or the one before it, once needed" {
-  way = each(Way.all)
+  kind = each(WriteKind.all)
   position = each(0, 1)
   expect_compact(() => {
     var vector = Vector<List<Int>>.new(2, [], [(0, List.filled(size, 7))])
-    way.write(edit vector, position, position + 1, [7])
+    kind.write_range(edit vector, position, position + 1, [7])
     vector.set(1 - position, cut_short(List.filled(size, 7)))
     vector
   })
@@ -124,8 +118,7 @@ test "adding and removing the last few entries is cheap, unless that crosses a m
 
 // A vector mustn't remember its past in a way that `==` or a hash would have to ignore.
 test "a vector that's been cleared is the same key, or row, as one built directly" {
-  write = Write { way: each(Way.all), before: 4, after: 0, is_clearing: true }
-  cleared = after_writes([write])
+  cleared = after_writes([each_clearing(4, 0)])
   direct = Vector.new(size, 0, cleared.pairs())
   expect Set.of([direct]).has(cleared)
   expect Vector.new(2, direct, [(1, cleared)]).stored_count() == 0
