@@ -7,6 +7,7 @@
 // A failure names the inputs that had no answer, so that passing on the wrong one would show. The
 // claims here are stated in terms of the table, and share no helper with the code.
 import ./sparse { Integer, Vector }
+import ./support/write_kinds { WriteKind }
 
 pub data NoAnswer { input: Int }
 pub data NoAnswerForPair { inputs: (Int, Int) }
@@ -118,31 +119,37 @@ pub fn skipping_is_safe(
   skipped.background == merged.background and skipped.get(position) == merged.get(position)
 }
 
-pub type Write =
-  | set(position: Int, value: Int)
-  | drafted_set(position: Int, value: Int)
-  | scatter(List<(Int, Int)>)
-  | accumulate(pairs: List<(Int, Int)>, answers: Map<(Int, Int), Int>)
-  | fill(start: Int, end: Int, value: Int)
-  | paste(start: Int, other: Vector<Int>)
+// Each kind of write uses the arguments that it needs, and a set goes to start.
+pub data Arguments {
+  start: Int,
+  end: Int,
+  value: Int,
+  pairs: List<(Int, Int)>,
+  answers: Map<(Int, Int), Int>,
+  other: Vector<Int>,
+}
 
 // Nothing tells a vector that's been written to from one that's built with the same values and the
 // old background. A write that fails leaves no trace at all.
-pub fn writing_leaves_no_trace(edit vector: Vector<Int>, write: Write) -> Bool {
+pub fn writing_leaves_no_trace(
+  edit vector: Vector<Int>,
+  kind: WriteKind,
+  given: Arguments,
+) -> Bool {
   claim if succeeds { result } else { vector == old vector }
 
   background = vector.background
-  match write {
-    :set(position, value) => vector.set(position, value)
-    :drafted_set(position, value) => {
+  match kind {
+    :set => vector.set(given.start, given.value)
+    :drafted => {
       var draft = vector.draft()
-      draft.set(position, value)
+      draft.set(given.start, given.value)
       vector = draft.finish()
     }
-    :scatter(pairs) => vector.scatter(pairs)
-    :accumulate(pairs, answers) => accumulate_by_table(edit vector, pairs, answers)
-    :fill(start, end, value) => vector.fill(start, end, value)
-    :paste(start, other) => vector.paste(start, other)
+    :scatter => vector.scatter(given.pairs)
+    :accumulate => accumulate_by_table(edit vector, given.pairs, given.answers)
+    :fill => vector.fill(given.start, given.end, given.value)
+    :paste => vector.paste(given.start, given.other)
   }
 
   built = Vector.from_list(vector.to_list(), background)

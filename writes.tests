@@ -1,4 +1,5 @@
 import ./helpers { Digit, Operator, Sample, as_cell, expect_holds, mostly_fives }
+import ./support/write_kinds { WriteKind }
 
 test "set adds, replaces and removes an entry, and leaves a copy alone" {
   var vector = mostly_fives()
@@ -226,73 +227,76 @@ test "accumulating into lists gives a plain loop's values, or its failure and no
 // Most of these are inside a vector of size 8.
 type Place = Int where -1 <= it <= 9
 
-type Write =
-  | set(Place, Digit)
-  | drafted(List<(Place, Digit)>)
-  | scatter(List<(Place, Digit)>)
-  | accumulate(List<(Place, Digit)>, Operator)
-  | fill(Place, Place, Digit)
-  | paste(Place, Sample)
-
-// A long list would nearly always be refused.
-fn few_pairs(given: [(Place, Digit)]) -> List<(Int, Int)> {
-  given.first_items(5).map(((position, value)) => (Int(position), Int(value)))
+// One of a series of writes. Each kind uses the arguments that it needs, and a set goes to start.
+data Step {
+  kind: WriteKind,
+  start: Place,
+  end: Place,
+  value: Digit,
+  pairs: List<(Place, Digit)>,
+  f: Operator,
+  other: Sample,
 }
 
-fn Sample.shortened(self) -> Sample { Sample { ..self, digits: @digits.first_items(4) } }
+// A long list or vector would nearly always be refused.
+fn Step.few_pairs(self) -> List<(Int, Int)> {
+  @pairs.first_items(5).map(((position, value)) => (Int(position), Int(value)))
+}
+
+fn Step.short_other(self) -> Sample { Sample { ..@other, digits: @other.digits.first_items(4) } }
 
 fn check_inside(values: [Int], position: Int) {
   if values.get(position) is none { fail Problem.out_of_range(position, values.size) }
 }
 
 // What a write makes of a full list.
-fn Write.on_list(self, take values: List<Int>) -> List<Int> {
-  match self {
-    :set(position, value) => {
-      check_inside(values, position)
-      values[position] = value
+fn Step.on_list(self, take values: List<Int>) -> List<Int> {
+  match @kind {
+    :set => {
+      check_inside(values, @start)
+      values[@start] = @value
     }
-    :drafted(sets) => for (position, value) in sets {
+    :drafted => for (position, value) in @pairs {
       if 0 <= position < values.size { values[position] = value }
     }
-    :scatter(given) => for (position, value) in few_pairs(given) {
+    :scatter => for (position, value) in @few_pairs() {
       check_inside(values, position)
       values[position] = value
     }
-    :accumulate(given, f) => {
-      for (position, _) in few_pairs(given) { check_inside(values, position) }
-      for (position, amount) in few_pairs(given) {
-        values[position] = f.apply(values[position], amount)
+    :accumulate => {
+      for (position, _) in @few_pairs() { check_inside(values, position) }
+      for (position, amount) in @few_pairs() {
+        values[position] = @f.apply(values[position], amount)
       }
     }
-    :fill(start, end, value) => {
-      if start < 0 or end < start or end > values.size {
-        fail Problem.bad_range(start, end, values.size)
+    :fill => {
+      if @start < 0 or @end < @start or @end > values.size {
+        fail Problem.bad_range(@start, @end, values.size)
       }
 
-      for position in start..end { values[position] = value }
+      for position in @start..@end { values[position] = @value }
     }
-    :paste(start, sample) => {
-      pasted = sample.shortened().values()
-      if start < 0 or start + pasted.size > values.size {
-        fail Problem.bad_paste(start, pasted.size, values.size)
+    :paste => {
+      pasted = @short_other().values()
+      if @start < 0 or @start + pasted.size > values.size {
+        fail Problem.bad_paste(@start, pasted.size, values.size)
       }
 
-      for i, value in pasted { values[start + i] = value }
+      for i, value in pasted { values[@start + i] = value }
     }
   }
 
   values
 }
 
-fn Write.on_vector(self, edit vector: Vector<Int>) {
-  match self {
-    :set(position, value) => vector.set(position, value)
-    :drafted(sets) => vector = drafted(vector, sets)
-    :scatter(given) => vector.scatter(few_pairs(given))
-    :accumulate(given, f) => vector.accumulate(few_pairs(given), (a, b) => f.apply(a, b))
-    :fill(start, end, value) => vector.fill(start, end, value)
-    :paste(start, sample) => vector.paste(start, sample.shortened().vector())
+fn Step.on_vector(self, edit vector: Vector<Int>) {
+  match @kind {
+    :set => vector.set(@start, @value)
+    :drafted => vector = drafted(vector, @pairs)
+    :scatter => vector.scatter(@few_pairs())
+    :accumulate => vector.accumulate(@few_pairs(), (a, b) => @f.apply(a, b))
+    :fill => vector.fill(@start, @end, @value)
+    :paste => vector.paste(@start, @short_other().vector())
   }
 }
 
@@ -316,18 +320,21 @@ fn drafted(vector: Vector<Int>, sets: [(Place, Digit)]) -> Vector<Int> {
 test "any series of writes agrees with a full list, and fails as it does" (
   digits: [Digit; 8],
   background: Digit,
-  writes: List<Write>,
+  steps: List<Step>,
 ) {
   sample = Sample { digits: digits.first_items(each(0, 3, 8)), background }
   var vector = sample.vector(), values = sample.values()
-  for write in writes {
+
+  // A step is large, so a generated list has fewer of them. Going back through it makes up for
+  // that.
+  for step in steps + steps.reversed() {
     var expected = "done", actual = "done"
-    values = write.on_list(values) catch problem {
+    values = step.on_list(values) catch problem {
       expected = "{problem}"
       values
     }
 
-    write.on_vector(edit vector) catch problem { actual = "{problem}" }
+    step.on_vector(edit vector) catch problem { actual = "{problem}" }
     expect actual == expected
     expect_holds(vector, values, background)
 
