@@ -44,9 +44,7 @@ pub fn Vector.new(size: Int, background: T, exceptions: [(Int, T)] = []) -> Vect
   }
 
   if size < 0 { fail :negative_size(size) }
-  for (position, _) in exceptions {
-    if not 0 <= position < size { fail :out_of_range(position, size) }
-  }
+  for (position, _) in exceptions { check_position(position, size) }
 
   var ordered = copy exceptions
   ordered.sort_by_int(pair => pair.0)

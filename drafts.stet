@@ -37,7 +37,7 @@ pub fn Draft.set(edit self, position: Int, take value: T) fails Problem {
     }
   }
 
-  if not 0 <= position < @base.size { fail :out_of_range(position, @base.size) }
+  check_position(position, @base.size)
 
   if value != @base.background {
     @changes[position] = :stored(value)

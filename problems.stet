@@ -1,4 +1,5 @@
-// The reasons that a call is refused.
+// The reasons that a call is refused, and the checks that several calls share. Those are inline
+// because they run in loops, where a plain call costs a few percent.
 
 part of sparse
 
@@ -26,4 +27,12 @@ Problem is Shown {
       :total_overflow => "the vector's total doesn't fit in an Int"
     }
   }
+}
+
+inline fn check_position(position: Int, size: Int) fails Problem {
+  if not 0 <= position < size { fail :out_of_range(position, size) }
+}
+
+inline fn check_range(start: Int, end: Int, size: Int) fails Problem {
+  if not 0 <= start <= end <= size { fail :bad_range(start, end, size) }
 }

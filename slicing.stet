@@ -14,7 +14,7 @@ pub fn Vector.slice(self, start: Int, end: Int) -> Vector<T> fails Problem {
     every p in 0..result.size { result.at(p) == @at(start + p) }
   }
 
-  if not 0 <= start <= end <= @size { fail :bad_range(start, end, @size) }
+  check_range(start, end, @size)
 
   var piece = Vector.uniform(end - start, @background)
   for i in @search(start)..@search(end) {
@@ -48,7 +48,7 @@ pub fn Vector.gather(self, positions: [Int]) -> Vector<T> fails Problem {
 
   var gathered = Vector.uniform(positions.size, @background)
   for i, position in positions {
-    if not 0 <= position < @size { fail :out_of_range(position, @size) }
+    check_position(position, @size)
     if @entries.get(indexes[i]) is some(entry) and entry.position == position {
       gathered.put_last(i, entry.value)
     }

@@ -16,7 +16,7 @@ pub fn Vector.set(edit self, position: Int, value: T) fails Problem {
     }
   }
 
-  if not 0 <= position < @size { fail :out_of_range(position, @size) }
+  check_position(position, @size)
 
   index = @search(position)
   is_stored = index < @entries.size and @entries[index].position == position
@@ -95,9 +95,7 @@ pub fn Vector.accumulate<T: Key + Copy + Owned, A: Any, E>(
     }
   }
 
-  for (position, _) in pairs {
-    if not 0 <= position < @size { fail Problem.out_of_range(position, @size) }
-  }
+  for (position, _) in pairs { check_position(position, @size) }
 
   var draft = @draft()
   spec var made: [(Int, T)] = []
@@ -133,7 +131,7 @@ pub fn Vector.fill(edit self, start: Int, end: Int, value: T) fails Problem {
     }
   }
 
-  if not 0 <= start <= end <= @size { fail :bad_range(start, end, @size) }
+  check_range(start, end, @size)
   @paste(start, Vector.uniform(end - start, value))
 }
 
