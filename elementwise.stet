@@ -217,7 +217,7 @@ fn Vector.combine_at_entries<T: Key + Copy + Owned, E>(
 
     j = other.seek(j, entry.position)
     prove @at(entry.position) == entry.value
-    if other.entries.get(j) is some(partner) and partner.position == entry.position {
+    if other.entry_for(entry.position, j) is some(partner) {
       if partner.value != @background {
         combined.put_last(entry.position, f(entry.value, partner.value))
       }

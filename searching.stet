@@ -5,11 +5,12 @@ part of sparse
 fn Vector.lookup(self, position: Int) -> read T {
   claim result == @at(position)
 
-  if @entries.get(@search(position)) is some(entry) and entry.position == position {
-    entry.value
-  } else {
-    @background
-  }
+  if @entry_for(position, @search(position)) is some(entry) { entry.value } else { @background }
+}
+
+// Returns a position's entry, if it has one, given the index that a search for it found.
+inline fn Vector.entry_for(self, position: Int, index: Int) -> read Entry<T>? {
+  if @entries.get(index) is some(entry) and entry.position == position { entry } else { none }
 }
 
 // Returns the index of the first entry that's at a position or after it.

@@ -49,9 +49,7 @@ pub fn Vector.gather(self, positions: [Int]) -> Vector<T> fails Problem {
   var gathered = Vector.uniform(positions.size, @background)
   for i, position in positions {
     check_position(position, @size)
-    if @entries.get(indexes[i]) is some(entry) and entry.position == position {
-      gathered.put_last(i, entry.value)
-    }
+    if @entry_for(position, indexes[i]) is some(entry) { gathered.put_last(i, entry.value) }
   }
 
   gathered

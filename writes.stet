@@ -19,7 +19,7 @@ pub fn Vector.set(edit self, position: Int, value: T) fails Problem {
   check_position(position, @size)
 
   index = @search(position)
-  is_stored = index < @entries.size and @entries[index].position == position
+  is_stored = @entry_for(position, index) is not none
   if value == @background {
     if is_stored {
       @entries.remove(index)
