@@ -17,12 +17,7 @@ pub fn Vector.slice(self, start: Int, end: Int) -> Vector<T> fails Problem {
   check_range(start, end, @size)
 
   var piece = Vector.uniform(end - start, @background)
-  for i in @search(start)..@search(end) {
-    invariant every p in 0..min(@position_of(i), end) - start { piece.at(p) == @at(start + p) }
-
-    piece.put_last(@entries[i].position - start, @entries[i].value)
-  }
-
+  piece.put_entries(0, self, start, end)
   piece
 }
 
