@@ -103,22 +103,19 @@ fn Vector.put_run(edit self, start: Int, end: Int, value: T) {
   for position in start..end { @put_last(position, value) }
 }
 
-// Copies in a range of a vector that has the same background, at an offset past all the stored
-// positions.
-fn Vector.put_entries(edit self, offset: Int, source: Vector<T>, start: Int, end: Int) {
-  proved require 0 <= start <= end <= source.size and source.background == @background
-  proved require 0 <= offset and offset + end - start <= @size and @ends_before(offset)
-  claim @size == old @size and @background == old @background
-  claim @ends_before(offset + end - start)
-  claim every p in 0..offset { @at(p) == (old self).at(p) }
-  claim every p in offset..offset + end - start { @at(p) == source.at(p - offset + start) }
+// Copies in a range, past all the stored positions, from a vector with the same background.
+// `slice` has a loop much like this one, and says why.
+fn Vector.put_entries(edit self, start: Int, end: Int, source: Vector<T>) {
+  proved require 0 <= start <= end <= @size and @ends_before(start)
+  proved require source.size == @size and source.background == @background
+  claim @size == old @size and @background == old @background and @ends_before(end)
+  claim every p in 0..start { @at(p) == (old self).at(p) }
+  claim every p in start..end { @at(p) == source.at(p) }
 
   for i in source.search(start)..source.search(end) {
-    invariant every p in offset..min(source.position_of(i), end) - start + offset {
-      @at(p) == source.at(p - offset + start)
-    }
+    invariant every p in start..min(source.position_of(i), end) { @at(p) == source.at(p) }
 
-    @put_last(source.entries[i].position - start + offset, source.entries[i].value)
+    @put_last(source.entries[i].position, source.entries[i].value)
   }
 }
 

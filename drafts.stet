@@ -67,12 +67,12 @@ pub fn Draft.finish(self) -> Vector<T> {
 
     // The positions are sorted, so nothing was set between the previous one and this one.
     prove every p in done..position { not @changes.has(p) }
-    finished.put_entries(done, @base, done, position)
+    finished.put_entries(done, position, @base)
     if @changes[position] is :stored(value) { finished.put_last(position, copy value) }
     done = position + 1
   }
 
-  finished.put_entries(done, @base, done, @base.size)
+  finished.put_entries(done, @base.size, @base)
   trim(edit finished.entries, room)
   finished
 }

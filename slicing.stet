@@ -17,7 +17,15 @@ pub fn Vector.slice(self, start: Int, end: Int) -> Vector<T> fails Problem {
   check_range(start, end, @size)
 
   var piece = Vector.uniform(end - start, @background)
-  piece.put_entries(0, self, start, end)
+
+  // This is `put_entries`, but with the positions moved down. It stays a copy for speed: giving
+  // that an offset made either short slices or finishing a draft 5 to 14% slower.
+  for i in @search(start)..@search(end) {
+    invariant every p in 0..min(@position_of(i), end) - start { piece.at(p) == @at(start + p) }
+
+    piece.put_last(@entries[i].position - start, @entries[i].value)
+  }
+
   piece
 }
 
