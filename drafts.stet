@@ -58,6 +58,8 @@ pub fn Draft.finish(self) -> Vector<T> {
   positions.sort_by_int(position => position)
 
   var finished = Vector.uniform(@base.size, @base.background), done = 0
+
+  // This is enough even if every change adds an entry. What isn't needed is trimmed at the end.
   room = @base.entries.size + positions.size
   finished.entries.reserve(room)
 
@@ -68,7 +70,10 @@ pub fn Draft.finish(self) -> Vector<T> {
     // The positions are sorted, so nothing was set between the previous one and this one.
     prove every p in done..position { not @changes.has(p) }
     finished.put_entries(done, position, @base)
-    if @changes[position] is :stored(value) { finished.put_last(position, copy value) }
+    if @changes[position] is :stored(value) {
+      finished.put_last(position, without_spare_room(value))
+    }
+
     done = position + 1
   }
 

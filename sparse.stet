@@ -8,8 +8,8 @@ must only panic explicitly
 
 import ./real
 
-part building, drafts, elementwise, equality, problems, reading, rebasing, searching, slicing
-part summaries, writes
+part building, drafts, elementwise, equality, memory, problems, reading, rebasing, searching
+part slicing, summaries, writes
 
 pub type Real = real.Real
 

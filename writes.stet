@@ -3,8 +3,7 @@
 
 part of sparse
 
-// Sets one position. Adding or removing an entry moves all the later ones. The value is copied,
-// which leaves behind any spare room that it has.
+// Sets one position. Adding or removing an entry moves all the later ones.
 pub fn Vector.set(edit self, position: Int, value: T) fails Problem {
   spec size = old @size
   claim if 0 <= position < size { succeeds } else { fails :out_of_range(position, size) }
@@ -21,14 +20,11 @@ pub fn Vector.set(edit self, position: Int, value: T) fails Problem {
   index = @search(position)
   is_stored = @entry_for(position, index) is not none
   if value == @background {
-    if is_stored {
-      @entries.remove(index)
-      trim(edit @entries, @entries.size + 1)
-    }
+    if is_stored { remove_entry(edit @entries, index) }
   } else if is_stored {
-    @entries[index].value = copy value
+    @entries[index].value = without_spare_room(value)
   } else {
-    @entries.insert(index, Entry { position, value: copy value })
+    @entries.insert(index, Entry { position, value: without_spare_room(value) })
   }
 }
 
@@ -174,11 +170,9 @@ fn Vector.splice(edit self, start: Int, end: Int, take patch: Vector<T>) {
 
   first = @search(start)
   after = @search(end)
-  former_size = @entries.size
   spec before = @entries
   spec added = patch.entries
-  @entries.replace_range(first, after, patch.entries)
-  trim(edit @entries, former_size)
+  replace_entries(edit @entries, first, after, patch.entries)
 
   // The entries are now three ascending runs: before the range, inside it and after it.
   prove every i in 0..first { @entries[i] == before[i] and @entries[i].position < start }
@@ -193,19 +187,6 @@ fn Vector.splice(edit self, start: Int, end: Int, take patch: Vector<T>) {
   prove every i in 0..added.size { @entries[first + i] == added[i] }
   prove every i in after..before.size { @entries[i - after + first + added.size] == before[i] }
   prove is_ascending(@entries)
-}
-
-// Gives back a list's spare room, if it has shrunk from its former size to below one of the marks
-// 43, 86, 172 and so on. Whatever removes entries has to call this, and then no list has room for
-// more than four times its entries, or for a few dozen.
-//
-// The marks are fixed because a list can't tell its capacity, and a vector can't keep its peak in a
-// field that `==` ignores and still be a key. So a run that keeps crossing one mark copies the
-// entries each time, and 43 keeps the marks away from round numbers and powers of two.
-fn trim<T: Owned>(edit entries: List<T>, former_size: Size) {
-  claim identical(entries, old entries)
-
-  if (entries.size / 43).bit_width() < (former_size / 43).bit_width() { entries.shrink_to_fit() }
 }
 
 // The claims above are written in terms of these definitions, which are never compiled.
