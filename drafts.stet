@@ -93,8 +93,16 @@ fn Draft.lookup(self, position: Int) -> read T {
 }
 
 // Moves out the value that a set has stored at a position, if there is one, and leaves the
-// background in its place.
+// background in its place. The position's value is then lost, so the caller has to set it again, or
+// else drop the draft.
 fn Draft.take_stored(edit self, position: Int) -> T? {
+  claim (result is not none) == ((old @changes).get(position) is some(:stored(_)))
+  claim if result is some(taken) { taken == (old self).at(position) }
+  claim identical(@origin(), (old self).origin())
+  claim every p: Int {
+    @at(p) == if p == position and result is not none { @base.background } else { (old self).at(p) }
+  }
+
   edit change = @changes.get(position) else return none
   :stored(value) = replace(edit change, :cleared) else return none
   value

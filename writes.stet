@@ -107,6 +107,7 @@ pub fn Vector.accumulate<T: Key + Copy + Owned, A: Any, E>(
       none => f(draft.lookup(position), amount)
     }
 
+    // This set puts back what was moved out. If the function failed instead, the draft is dropped.
     spec made = made + [(position, value)]
     draft.set(position, value)
   }
