@@ -21,6 +21,8 @@ fn trim<T: Owned>(edit entries: List<T>, room: Size) {
 }
 
 fn remove_entry<T: Owned>(edit entries: List<T>, index: Int) {
+  require 0 <= index < entries.size
+
   room = entries.size
   _ = entries.remove(index)
   trim(edit entries, room)
@@ -28,6 +30,8 @@ fn remove_entry<T: Owned>(edit entries: List<T>, index: Int) {
 
 // Replaces the entries from one index up to but not including another.
 fn replace_entries<T: Owned>(edit entries: List<T>, first: Int, after: Int, take added: List<T>) {
+  require 0 <= first <= after <= entries.size
+
   room = entries.size
   entries.replace_range(first, after, added)
   trim(edit entries, room)
