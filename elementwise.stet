@@ -27,7 +27,9 @@ pub fn Vector.map<T: Key + Copy + Owned, R: Key + Copy + Owned, E>(
   }
 
   claim if succeeds and f(@background) fails { result.background == result.at(0) }
-  claim if fails reported { is_first_failure<R, E>(reported, @size, p => f(@at(p))) }
+  claim if fails reported {
+    is_first_failure<R, E>(() => fail_with(reported), @size, p => f(@at(p)))
+  }
 
   background = f(@background) catch problem {
     if @size == 0 { fail problem }
@@ -74,12 +76,8 @@ pub fn Vector.combine<T: Key + Copy + Owned, U: Key + Copy + Owned, R: Key + Cop
 
   claim if succeeds and f(@background, other.background) fails { result.background == result.at(0) }
 
-  // The failure is the one that the full lists would have met first.
-  claim every p in 0..@size {
-    if @zipped_at(other, p, f) fails problem
-        and every before in 0..p { @zipped_at(other, before, f) succeeds } {
-      fails reported and identical(reported, problem)
-    }
+  claim if @size == other.size and fails reported {
+    is_first_failure<R, E>(() => fail_with(reported), @size, p => f(@at(p), other.at(p)))
   }
 
   if @size != other.size { fail Problem.different_sizes(@size, other.size) }
@@ -162,14 +160,12 @@ pub fn Vector.combine_absorbing<T: Key + Copy + Owned, E>(
     if succeeds { result.background == background }
   }
 
-  // The failure is the one that the full lists would have met first.
-  claim every p in 0..@size {
-    if @zipped_at<T, T, E>(other, p, (a, b) => absorb(a, b, absorbing, f)) fails problem
-        and every before in 0..p {
-          @zipped_at<T, T, E>(other, before, (a, b) => absorb(a, b, absorbing, f)) succeeds
-        } {
-      fails reported and identical(reported, problem)
-    }
+  claim if @size == other.size and fails reported {
+    is_first_failure<T, E>(
+      () => fail_with(reported),
+      @size,
+      p => absorb(@at(p), other.at(p), absorbing, f),
+    )
   }
 
   if @size != other.size { fail Problem.different_sizes(@size, other.size) }
@@ -198,7 +194,11 @@ fn Vector.combine_at_entries<T: Key + Copy + Owned, E>(
 ) -> Vector<T> fails E {
   claim succeeds == every p in 0..@size { absorb(@at(p), other.at(p), @background, f) succeeds }
   claim if fails reported {
-    is_first_failure<T, E>(reported, @size, p => absorb(@at(p), other.at(p), @background, f))
+    is_first_failure<T, E>(
+      () => fail_with(reported),
+      @size,
+      p => absorb(@at(p), other.at(p), @background, f),
+    )
   }
 
   claim if succeeds { result.size == @size and result.background == @background }
@@ -236,7 +236,10 @@ fn tabulate<R: Key + Copy + Owned, E>(size: Int, value_at: fn(Int) -> R fails E)
     fails E {
   proved require size > 0
   claim succeeds == every p in 0..size { value_at(p) succeeds }
-  claim if fails reported { is_first_failure(reported, size, value_at) }
+  claim if fails reported {
+    is_first_failure<R, E>(() => fail_with(reported), size, value_at)
+  }
+
   claim if succeeds { result.size == size and result.background == value_at(0) }
   claim if succeeds {
     every p in 0..size { result.at(p) == value_at(p) }
@@ -252,22 +255,21 @@ fn tabulate<R: Key + Copy + Owned, E>(size: Int, value_at: fn(Int) -> R fails E)
   vector
 }
 
-// What combining two full lists gives at a position.
-spec fn Vector.zipped_at<T: Key + Copy + Owned, U: Key + Copy + Owned, R, E>(
-  self,
-  other: Vector<U>,
-  position: Int,
-  f: fn(T, U) -> R fails E,
-) -> R fails Problem | E {
-  if @size != other.size { fail Problem.different_sizes(@size, other.size) }
-  f(@at(position), other.at(position))
-}
-
 // Whether working through a full list in order would have stopped with this failure, if it stopped.
-spec fn is_first_failure<R, E>(reported: E, size: Int, value_at: fn(Int) -> R fails E) -> Bool {
+//
+// A combine fails with either a Problem or an E, and only a `fails` list can name such a type. So
+// the failure is passed as a function that fails with it, `() => fail_with(reported)`.
+spec fn is_first_failure<R, E>(
+  report: fn() fails Problem | E,
+  size: Int,
+  value_at: fn(Int) -> R fails Problem | E,
+) -> Bool {
   every p in 0..size {
     if value_at(p) fails problem and every before in 0..p { value_at(before) succeeds } {
-      identical(reported, problem)
+      report() fails reported and identical(reported, problem)
     }
   }
 }
+
+// A claim can't say `fail` itself.
+spec fn fail_with<E>(problem: E) -> () fails E { fail problem }
