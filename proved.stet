@@ -1,13 +1,17 @@
-// This file is only here for its proofs, and the package's users can't import it.
-//
-// A function that takes a closure is proved for the closures that it's given. These ones look their
-// answers up in a table, and fail where it has none. A vector has finitely many values, so for any
-// function of Ints there's a table that does just the same on it.
-//
-// A failure names the inputs that had no answer, so that passing on the wrong one would show. The
-// claims here are stated in terms of the table, and share no helper with the code.
+// This file is only here for its proofs, and the package's users can't import it. It calls the
+// package as they would, to prove what no one call's own claims can:
+// - that mapping, combining and accumulating are right for any function, and that skipping is safe
+// - that a vector which has been written to equals one built directly
+// - that totals are exact, and that asking for a total, a lowest or a highest never crashes
 import ./sparse { Integer, Vector }
 import ./support/write_kinds { WriteKind }
+
+// A function that takes a closure is proved for the closures that it's given. Those of the
+// `by_table` functions look their answers up in a table, and fail where it has none. A vector has
+// finitely many values, so for any function of Ints there's a table that does just the same on it.
+//
+// A failure names the inputs that had no answer, so that passing on the wrong one would show. Their
+// claims are stated in terms of the table, and share no helper with the code.
 
 pub data NoAnswer { input: Int }
 pub data NoAnswerForPair { inputs: (Int, Int) }
@@ -157,7 +161,8 @@ pub fn writing_leaves_no_trace(
   vector == built
 }
 
-// total's own claim widens each value as its code does. This one adds up the values themselves.
+// total's own claim counts each value by `as_integer`, as its code does, so a slip there would
+// change both. This one adds up the values themselves.
 pub fn total_is_exact(vector: Vector<Int>) -> Int {
   spec exact = range_list(0, vector.size).sum(p => vector.at(p))
   claim succeeds == (Int.min_value() <= exact <= Int.max_value())
@@ -172,7 +177,7 @@ pub Price is Integer {
   fn as_integer(self) -> i128 { @units }
 }
 
-// So it is for a type that's declared outside the package's module, as a caller's would be.
+// The total is exact for a type that's declared outside the package's module, as a caller's is.
 pub fn total_of_prices_is_exact(vector: Vector<Price>) -> Int {
   spec exact = range_list(0, vector.size).sum(p => vector.at(p).units)
   claim succeeds == (Int.min_value() <= exact <= Int.max_value())

@@ -14,7 +14,7 @@ const cpu_limit = 10s
 data WrongAnswer { operation: Text, expected: Int, actual: Int }
 data NoParts { total: Int }
 
-// This rejects a background of 0.
+// This rejects a background of 0. A script can't import the one in helpers.tests.
 fn share_of(total: Int, parts: Int) -> Int { total.checked_div(parts) else fail NoParts { total } }
 
 // Times an operation, and checks how many entries its result has.
