@@ -26,6 +26,5 @@ README.md's limits are the exceptions that the owner has accepted.
   the caller may have meant them to be added.
 - If several things are wrong when a vector is built, a negative size is reported first, then the
   first position in the caller's list that's out of range, and then a repeated one.
-- A refused paste names its start and its length, and not its end, which may not fit in an Int.
 - A vector can be a Map's key, or a value in another vector.
 - A `Real` that isn't a negative zero prints as its float does.
