@@ -2,6 +2,7 @@
 import sparse { Vector }
 import tasks
 import /support/timing { WrongValues, check }
+import /support/range_writes { write_range }
 import /support/write_kinds { WriteKind }
 
 const size = 2_000_000
@@ -12,7 +13,7 @@ fn ones_at_evens(entries: Int) -> Vector<Int> {
 
 fn cleared_by(kind: WriteKind) -> Vector<Int> {
   var vector = ones_at_evens(1_000_000)
-  kind.write_range(edit vector, 20, size, 0, :downward)
+  write_range(edit vector, kind, 20, size, 0, :downward)
   vector
 }
 

@@ -2,7 +2,8 @@
 import runtime
 import sparse { Vector }
 import tasks
-import /support/write_kinds { Direction, WriteKind }
+import /support/range_writes { Direction, write_range }
+import /support/write_kinds { WriteKind }
 
 // How many bytes are still in use once a vector has been made.
 fn bytes_held<T: Key + Copy + Owned, E: Copy>(make: fn() -> Vector<T> fails E) -> Int {
@@ -47,7 +48,7 @@ fn after_writes(writes: [WideWrite]) -> Vector<Int> {
   var vector = Vector.from_list(List.filled(size, 1), 0)
   for WideWrite { kind, direction, before, after, is_clearing } in writes {
     value = if is_clearing { 0 } else { 2 }
-    kind.write_range(edit vector, (1 << before) - 1, size + 1 - (1 << after), value, direction)
+    write_range(edit vector, kind, (1 << before) - 1, size + 1 - (1 << after), value, direction)
   }
 
   vector
@@ -74,7 +75,7 @@ test "a value that's written doesn't keep the room that it, or the one before it
   position = each(0, 1)
   expect_compact(() => {
     var vector = Vector<List<Int>>.new(2, [], [(0, List.filled(size, 7))])
-    kind.write_range(edit vector, position, position + 1, [7])
+    write_range(edit vector, kind, position, position + 1, [7])
     vector.set(1 - position, cut_short(List.filled(size, 7)))
     vector
   })
