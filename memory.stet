@@ -1,5 +1,5 @@
 // Giving memory back, so that what a vector holds depends on what it stores now. Entries are only
-// ever removed through this part.
+// ever removed through this part, whose small helpers are inline so that a write pays for no call.
 
 part of sparse
 
@@ -11,16 +11,17 @@ part of sparse
 // entries each time, and this number keeps the marks away from round numbers and powers of two.
 const first_mark = 43
 
-fn marks_reached(count: Size) -> Int { (count / first_mark).bit_width() }
+inline fn marks_reached(count: Size) -> Int { (count / first_mark).bit_width() }
 
-// Gives back a list's spare room, if it's known to have room for a mark that its entries are below.
+// Gives back a list's spare room if a mark lies between its size and `room`, which is how many
+// entries it's known to have room for.
 fn trim<T: Owned>(edit entries: List<T>, room: Size) {
   claim identical(entries, old entries)
 
   if marks_reached(entries.size) < marks_reached(room) { entries.shrink_to_fit() }
 }
 
-fn remove_entry<T: Owned>(edit entries: List<T>, index: Int) {
+inline fn remove_entry<T: Owned>(edit entries: List<T>, index: Int) {
   require 0 <= index < entries.size
 
   room = entries.size
@@ -29,7 +30,12 @@ fn remove_entry<T: Owned>(edit entries: List<T>, index: Int) {
 }
 
 // Replaces the entries from one index up to but not including another.
-fn replace_entries<T: Owned>(edit entries: List<T>, first: Int, after: Int, take added: List<T>) {
+inline fn replace_entries<T: Owned>(
+  edit entries: List<T>,
+  first: Int,
+  after: Int,
+  take added: List<T>,
+) {
   require 0 <= first <= after <= entries.size
 
   room = entries.size
